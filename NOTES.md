@@ -1,0 +1,16 @@
+# Notes
+
+## Open questions about the spec
+- **What if an address differs from one mapped page in a guard bit, but is in another mapped page?** Taken literally, the spec has it fault. We take the rule to be about the walk: an address faults if it differs from any guard that its own walk meets. A mapped page never faults.
+- **How large is a page?** The spec doesn't say. It's 4 KiB, and both virtual and physical addresses have 64 bits.
+- **Which fixed multiple?** We chose 128 bytes for each mapped page, and count the arena's free blocks too.
+- **How short is a short walk?** The spec gives no number, and its rule on widening allows no small one: the 27 pages numbered 0, 1, 4, 16 and so on can't be given a node of more than four entries, so one of them is always 26 nodes deep.
+
+## Rules that must always hold
+1. A mapped page translates to the frame that I gave it, until I unmap it, whatever happens to other pages.
+2. Every other address faults, even one that's a single guard bit away from a mapped page.
+3. A node widens only when the wider version would be at least half full.
+4. The arena never takes more than 128 bytes for each page that's mapped now, however many were mapped before.
+5. Walks stay short: nodes widen where my pages are dense, and no walk visits a node that has nothing to choose between.
+6. A call that's refused changes nothing.
+7. No pattern of maps and unmaps makes the table spend its time resizing.
