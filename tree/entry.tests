@@ -1,0 +1,24 @@
+test "a node's guard faults on each of its bits, and on no other" {
+  address: u64 = 0xdead_beef_0bad_f00d
+  node = Entry.node(address, 20, 4, 7)
+  expect node.slot_for(address) == 0xa
+
+  bit = each(0..64)
+  expect (node.slot_for(address ^ (1 << bit)) is none) == (bit >= 24)
+}
+
+test "a node may reach the top of the address space" {
+  expect Entry.node(0, 33, max_width, 0).slot_for(u64.max_value()) == (1 << 31) - 1
+}
+
+test "a page keeps the offset, and faults on every other bit" {
+  page = Entry.page(0x7000, 0xa000)
+  bit = each(0..64)
+  flip: u64 = 1 << bit
+  expect page.translate(0x7000 ^ flip) == if bit < 12 { some(0xa000 + flip) } else { none }
+}
+
+test "an empty entry isn't mistaken for page 0" {
+  expect empty_entry.translate(0) is none and not empty_entry.is_node()
+  expect not Entry.page(0, 0).is_empty()
+}
