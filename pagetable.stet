@@ -2,6 +2,45 @@
 
 pub module
 
-import ./tree/entry { offset_bits }
+import ./tree/arena { Arena }
+import ./tree/entry { Entry, empty_entry, offset_bits }
+import ./tree/tree
 
 pub const page_size: u64 = 1 << offset_bits
+
+// Why a call was refused, with the address that was at fault.
+pub type Refusal = misaligned(u64) | already_mapped(u64)
+
+Refusal is Shown {
+  fn text(self) -> Text {
+    match self {
+      :misaligned(address) => "0x{address.hex(1)} isn't the start of a page"
+      :already_mapped(page) => "the page at 0x{page.hex(1)} is already mapped"
+    }
+  }
+}
+
+pub type PageTable { arena: Arena, root: Entry, pub readonly page_count: Size }
+
+pub fn PageTable.new() -> PageTable {
+  PageTable { arena: Arena.new(), root: empty_entry, page_count: 0 }
+}
+
+// Returns the physical address for a virtual one, or none if it faults.
+pub fn PageTable.translate(self, address: u64) -> u64? {
+  (try tree.walk(@arena, @root, address)).translate(address)
+}
+
+// Maps the page that starts at one address to the frame that starts at another.
+pub fn PageTable.map(edit self, page: u64, frame: u64) fails Refusal {
+  check_aligned(page)
+  check_aligned(frame)
+  if @translate(page) is not none { fail :already_mapped(page) }
+
+  @root = tree.insert(edit @arena, @root, Entry.page(page, frame))
+  @page_count += 1
+}
+
+fn check_aligned(address: u64) fails Refusal {
+  if address % page_size != 0 { fail :misaligned(address) }
+}

@@ -1,0 +1,41 @@
+// A node as it's laid out in the arena: a header, and then an entry in each slot.
+import ./arena { Arena, Cell }
+import ./entry { Bit, Entry, Width }
+
+pub data Header {
+  // The number of slots that aren't empty.
+  occupied: Int,
+}
+
+pub fn header(arena: Arena, node: Entry) -> Header {
+  Header { occupied: Int(arena.load(node.block()).low) }
+}
+
+fn set_header(edit arena: Arena, node: Entry, counts: Header) {
+  arena.store(node.block(), Cell { low: u64(counts.occupied), high: 0 })
+}
+
+// Returns a node with no children yet, whose prefix is taken from this address.
+pub fn create(edit arena: Arena, address: u64, shift: Bit, width: Width) -> Entry {
+  Entry.node(address, shift, width, arena.allocate(width))
+}
+
+pub fn child(arena: Arena, node: Entry, slot: Int) -> Entry {
+  cell = arena.load(node.block() + 1 + slot)
+  Entry { tag: cell.low, target: cell.high }
+}
+
+// Stores an entry in a slot, and keeps the header's counts in step.
+pub fn set_child(edit arena: Arena, node: Entry, slot: Int, after: Entry) {
+  before = child(arena, node, slot)
+  var counts = header(arena, node)
+  counts.occupied += Int(before.is_empty()) - Int(after.is_empty())
+  set_header(edit arena, node, counts)
+  arena.store(node.block() + 1 + slot, Cell { low: after.tag, high: after.target })
+}
+
+// Stores a page or a node in the slot where its prefix belongs.
+pub fn adopt(edit arena: Arena, node: Entry, orphan: Entry) {
+  slot = node.slot_for(orphan.prefix()) else panic("a child shares its parent's prefix")
+  set_child(edit arena, node, slot, orphan)
+}

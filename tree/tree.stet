@@ -1,0 +1,33 @@
+// Walks and edits a tree of entries. An edit returns the entry that takes its subtree's place.
+import ./arena { Arena }
+import ./entry { Entry, highest_difference }
+import ./node
+
+// Returns the page or the empty entry where an address's walk ends, or none if a guard stops it.
+pub fn walk(arena: Arena, root: Entry, address: u64) -> Entry? {
+  var at = root
+  while at.is_node() { at = node.child(arena, at, try at.slot_for(address)) }
+  at
+}
+
+// Adds a page that isn't in the tree yet.
+pub fn insert(edit arena: Arena, tree: Entry, page: Entry) -> Entry {
+  if tree.is_empty() { return page }
+  slot = tree.slot_for(page.prefix()) else return split_guard(edit arena, tree, page)
+
+  below = insert(edit arena, node.child(arena, tree, slot), page)
+  node.set_child(edit arena, tree, slot, below)
+  tree
+}
+
+// Puts a new node at the bit where a page departs from a tree's guard.
+fn split_guard(edit arena: Arena, tree: Entry, page: Entry) -> Entry {
+  bit = highest_difference(tree.prefix(), page.prefix())
+
+  // Two children make four slots half full, so the node takes a second bit if the guard has one.
+  shift = max(bit - 1, tree.top())
+  fork = node.create(edit arena, page.prefix(), shift, bit + 1 - shift)
+  node.adopt(edit arena, fork, tree)
+  node.adopt(edit arena, fork, page)
+  fork
+}
