@@ -41,6 +41,16 @@ pub fn PageTable.map(edit self, page: u64, frame: u64) fails Refusal {
   @page_count += 1
 }
 
+// Unmaps the page that starts at an address. Returns its frame, or none if it wasn't mapped.
+pub fn PageTable.unmap(edit self, page: u64) -> u64? fails Refusal {
+  check_aligned(page)
+  frame = try @translate(page)
+
+  @root = tree.remove(edit @arena, @root, page)
+  @page_count -= 1
+  frame
+}
+
 fn check_aligned(address: u64) fails Refusal {
   if address % page_size != 0 { fail :misaligned(address) }
 }

@@ -20,6 +20,8 @@ pub fn create(edit arena: Arena, address: u64, shift: Bit, width: Width) -> Entr
   Entry.node(address, shift, width, arena.allocate(width))
 }
 
+pub fn release(edit arena: Arena, node: Entry) { arena.release(node.block(), node.width()) }
+
 pub fn child(arena: Arena, node: Entry, slot: Int) -> Entry {
   cell = arena.load(node.block() + 1 + slot)
   Entry { tag: cell.low, target: cell.high }

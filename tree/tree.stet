@@ -1,6 +1,6 @@
 // Walks and edits a tree of entries. An edit returns the entry that takes its subtree's place.
 import ./arena { Arena }
-import ./entry { Entry, highest_difference }
+import ./entry { Entry, empty_entry, highest_difference }
 import ./node
 
 // Returns the page or the empty entry where an address's walk ends, or none if a guard stops it.
@@ -18,6 +18,25 @@ pub fn insert(edit arena: Arena, tree: Entry, page: Entry) -> Entry {
   below = insert(edit arena, node.child(arena, tree, slot), page)
   node.set_child(edit arena, tree, slot, below)
   tree
+}
+
+// Removes a page that's in the tree.
+pub fn remove(edit arena: Arena, tree: Entry, page: u64) -> Entry {
+  if not tree.is_node() { return empty_entry }
+  slot = tree.slot_for(page) else panic("a mapped page matches every guard above it")
+
+  below = remove(edit arena, node.child(arena, tree, slot), page)
+  node.set_child(edit arena, tree, slot, below)
+  if node.header(arena, tree).occupied == 1 { collapse(edit arena, tree) } else { tree }
+}
+
+// Replaces a node with its only child, whose guard then covers the node's bits too.
+fn collapse(edit arena: Arena, tree: Entry) -> Entry {
+  var slot = 0
+  while node.child(arena, tree, slot).is_empty() { slot += 1 }
+  survivor = node.child(arena, tree, slot)
+  node.release(edit arena, tree)
+  survivor
 }
 
 // Puts a new node at the bit where a page departs from a tree's guard.

@@ -1,0 +1,35 @@
+// Checks a whole tree from scratch, trusting none of the counts in its headers.
+import ./arena { Arena }
+import ./entry { Entry }
+import ./node
+
+pub data Totals { pages: Int = 0, cells: Int = 0 }
+
+// Expects every rule on a tree's structure, and returns what it holds.
+pub fn check(arena: Arena, root: Entry) -> Totals {
+  var totals = Totals {}
+  check_entry(arena, root, edit totals)
+  totals
+}
+
+fn check_entry(arena: Arena, tree: Entry, edit totals: Totals) {
+  if tree.is_empty() { return }
+  if not tree.is_node() {
+    totals.pages += 1
+    return
+  }
+
+  var occupied = 0
+  for slot in 0..tree.slot_count() {
+    child = node.child(arena, tree, slot)
+    if child.is_empty() { continue }
+    expect child.top() <= tree.shift()
+    expect child.prefix() >> tree.shift() == (tree.prefix() >> tree.shift()) + u64(slot)
+    occupied += 1
+    check_entry(arena, child, edit totals)
+  }
+
+  expect occupied >= 2
+  expect node.header(arena, tree).occupied == occupied
+  totals.cells += 1 + tree.slot_count()
+}
