@@ -2,11 +2,16 @@
 
 pub module
 
-import ./tree/arena { Arena }
+import ./tree/arena { Arena, cell_size }
 import ./tree/entry { Entry, empty_entry, offset_bits }
+import ./tree/rebuild
 import ./tree/tree
 
 pub const page_size: u64 = 1 << offset_bits
+
+// The most that `arena_bytes` can be for each mapped page. A repacked table takes under 80, and the
+// gap keeps repacking rare.
+pub const max_bytes_per_page = 128
 
 // Why a call was refused, with the address that was at fault.
 pub type Refusal = misaligned(u64) | already_mapped(u64)
@@ -39,6 +44,7 @@ pub fn PageTable.map(edit self, page: u64, frame: u64) fails Refusal {
 
   @root = tree.insert(edit @arena, @root, Entry.page(page, frame))
   @page_count += 1
+  @tidy()
 }
 
 // Unmaps the page that starts at an address. Returns its frame, or none if it wasn't mapped.
@@ -48,8 +54,23 @@ pub fn PageTable.unmap(edit self, page: u64) -> u64? fails Refusal {
 
   @root = tree.remove(edit @arena, @root, page)
   @page_count -= 1
+  @tidy()
   frame
 }
+
+// Returns the size of the arena, with its free blocks.
+pub fn PageTable.arena_bytes(self) -> Int { @arena.size() * cell_size }
+
+fn PageTable.tidy(edit self) {
+  claim not @is_too_large()
+
+  if @is_too_large() {
+    @root = rebuild.repack(edit @arena, @root)
+    if @is_too_large() { panic("a repacked table takes under 5 cells a page") }
+  }
+}
+
+fn PageTable.is_too_large(self) -> Bool { @arena_bytes() > max_bytes_per_page * @page_count }
 
 fn check_aligned(address: u64) fails Refusal {
   if address % page_size != 0 { fail :misaligned(address) }

@@ -63,6 +63,18 @@ test "two pages are told apart by any one bit, and every other bit faults" {
   }
 }
 
+test "the arena shrinks as pages leave, however its free blocks are scattered" {
+  var pages = PageTable.new(), rng = random.new(1)
+  addresses = List.filled_by(2000, _ => rng.next() & last_page)
+  for page in addresses { pages.map(page, 0) }
+  for page in addresses {
+    _ = pages.unmap(page)
+    expect pages.arena_bytes() <= 128 * pages.page_count
+  }
+
+  expect pages.arena_bytes() == 0
+}
+
 // A table beside the plainest model of one: a Map from each page to its frame.
 type Twins { pages: PageTable = PageTable.new(), model: Map<u64, u64> = Map(), next_frame: u64 = 0 }
 
@@ -87,6 +99,7 @@ fn Twins.compare_at(self, address: u64) {
   offset = address % 4096
   expect @pages.translate(address) == @model.get(address - offset).map(frame => frame + offset)
   expect @pages.page_count == @model.size
+  expect @pages.arena_bytes() <= 128 * @model.size
 }
 
 fn Twins.compare_pages(self) {

@@ -41,3 +41,12 @@ pub fn adopt(edit arena: Arena, node: Entry, orphan: Entry) {
   slot = node.slot_for(orphan.prefix()) else panic("a child shares its parent's prefix")
   set_child(edit arena, node, slot, orphan)
 }
+
+pub fn is_half_full(occupied: Int, width: Width) -> Bool { 2 * occupied >= 1 << width }
+
+// Every node goes through this once it's been made and filled.
+pub fn check_half_full(arena: Arena, node: Entry) {
+  if not is_half_full(header(arena, node).occupied, node.width()) {
+    panic("a new node is at least half full")
+  }
+}

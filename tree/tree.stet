@@ -48,5 +48,6 @@ fn split_guard(edit arena: Arena, tree: Entry, page: Entry) -> Entry {
   fork = node.create(edit arena, page.prefix(), shift, bit + 1 - shift)
   node.adopt(edit arena, fork, tree)
   node.adopt(edit arena, fork, page)
+  node.check_half_full(arena, fork)
   fork
 }

@@ -1,0 +1,73 @@
+import ./audit
+
+fn built(edit arena: Arena, page_numbers: [u64]) -> Entry {
+  build(edit arena, page_numbers.map(number => Entry.page(number * 4096, 0)))
+}
+
+fn root_slots(page_numbers: [u64]) -> Int {
+  var arena = Arena.new()
+  built(edit arena, page_numbers).slot_count()
+}
+
+test root_slots {
+  [0, 1]                    => 2
+  [0, 2]                    => 4
+  [0, 2, 4]                 => 4
+  [0, 2, 4, 6]              => 8
+  [0, 1, 2, 15]             => 4
+  [0, 2, 4, 6, 8, 10, 12]   => 8
+  [0, 1, 2, 3, 4, 5, 6, 15] => 16
+  [0, 0xf_ffff_ffff_ffff]   => 4
+}
+
+fn prefixes_below(arena: Arena, tree: Entry) -> List<u64> {
+  if tree.is_empty() { return [] }
+  if not tree.is_node() { return [tree.prefix()] }
+  List
+    .filled_by(tree.slot_count(), slot => prefixes_below(arena, node.child(arena, tree, slot)))
+    .flat_map(prefixes => prefixes)
+}
+
+// Counts the slots that these addresses would fill, in the slow and obvious way.
+fn slots_filled(addresses: [u64], shift: Int) -> Int {
+  Set.of(addresses.map(address => address >> shift)).size
+}
+
+fn expect_widest(arena: Arena, tree: Entry) {
+  if not tree.is_node() { return }
+  addresses = prefixes_below(arena, tree)
+  expect 2 * slots_filled(addresses, tree.shift()) >= tree.slot_count()
+  expect tree.shift() == 12 or slots_filled(addresses, tree.shift() - 1) < tree.slot_count()
+  for slot in 0..tree.slot_count() { expect_widest(arena, node.child(arena, tree, slot)) }
+}
+
+type Spread = Int where 0 <= it <= 44
+
+test "each node is the widest that's half full, in under 5 cells a page" (
+  picks: List<(u8, Spread)>,
+) {
+  var numbers = picks.map(((number, spread)) => u64(number) << spread)
+  numbers.push(0)
+  numbers.sort()
+  numbers.dedup()
+
+  var arena = Arena.new()
+  root = built(edit arena, numbers)
+  expect prefixes_below(arena, root) == numbers.map(number => number * 4096)
+  expect audit.check(arena, root).cells == arena.size()
+  expect arena.size() < 5 * numbers.size
+  expect_widest(arena, root)
+}
+
+test "pages in pairs, the worst case, come close to 5 cells a page" {
+  var arena = Arena.new()
+  _ = built(edit arena, List.filled_by(64, n => spread_out(n)))
+  expect arena.size() == 5 * 63
+}
+
+// Puts each bit of a number four places from the next.
+fn spread_out(n: Int) -> u64 {
+  var spread: u64 = 0
+  for bit in 0..6 { spread |= u64((n >> bit) & 1) << (4 * bit + 3) }
+  spread
+}
