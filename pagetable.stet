@@ -58,13 +58,17 @@ pub fn PageTable.unmap(edit self, page: u64) -> u64? fails Refusal {
   frame
 }
 
+// Returns the number of nodes that translating an address reads a slot from.
+pub fn PageTable.walk_length(self, address: u64) -> Int { tree.walk_length(@arena, @root, address) }
+
 // Returns the size of the arena, with its free blocks.
 pub fn PageTable.arena_bytes(self) -> Int { @arena.size() * cell_size }
 
+// Resizes the root if it's due, and keeps the arena within its bound. One repack does both.
 fn PageTable.tidy(edit self) {
   claim not @is_too_large()
 
-  if @is_too_large() {
+  if @is_too_large() or rebuild.is_due(@arena, @root) {
     @root = rebuild.repack(edit @arena, @root)
     if @is_too_large() { panic("a repacked table takes under 5 cells a page") }
   }

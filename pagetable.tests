@@ -1,5 +1,6 @@
 import random
 import ./tree/audit
+import ./tree/node
 
 const last_page: u64 = 0xffff_ffff_ffff_f000
 
@@ -73,6 +74,100 @@ test "the arena shrinks as pages leave, however its free blocks are scattered" {
   }
 
   expect pages.arena_bytes() == 0
+}
+
+fn mapping(page_numbers: [u64]) -> PageTable {
+  var pages = PageTable.new()
+  for number in page_numbers { pages.map(number * 4096, 0) }
+  pages
+}
+
+fn numbers_below(count: Int) -> List<u64> { List.filled_by(count, n => u64(n)) }
+
+test "a node widens with the page that would leave the wider one half full" {
+  var pages = mapping([0, 4, 6])
+  expect pages.root.slot_count() == 4
+  pages.map(1 * 4096, 0)
+  expect pages.root.slot_count() == 8
+}
+
+test "a child with an empty half doesn't pass for two" {
+  // 0 and 3 make a node of four slots. When 3 has gone, 0 and 1 are both in its lower half.
+  var pages = mapping([0, 3, 1, 8])
+  _ = pages.unmap(3 * 4096)
+  pages.map(12 * 4096, 0)
+  expect pages.root.slot_count() == 4
+}
+
+test "a node narrows when it's down to a quarter full" {
+  var pages = mapping(numbers_below(64))
+  for number in reverse 17..64 { _ = pages.unmap(u64(number) * 4096) }
+  expect pages.root.slot_count() == 64
+  _ = pages.unmap(16 * 4096)
+  expect pages.root.slot_count() == 16
+}
+
+type Order = rising | falling | shuffled
+
+fn Order.arrange(self, take numbers: List<u64>) -> List<u64> {
+  var rng = random.new(2)
+  match self {
+    :rising => numbers.sort()
+    :falling => numbers.sort_with((a, b) => a > b)
+    :shuffled => rng.shuffle(edit numbers)
+  }
+
+  numbers
+}
+
+test "a dense region becomes one node, in whatever order it's mapped" {
+  pages = mapping(each(Order.all).arrange(numbers_below(4096)))
+  expect pages.root.slot_count() == 4096
+  for number in numbers_below(4096) { expect pages.walk_length(number * 4096) == 1 }
+}
+
+test "each neighborhood gets its own width" {
+  far: u64 = 1 << 40
+  var pages = mapping(numbers_below(256) + [far, far + 2])
+  expect node.child(pages.arena, pages.root, 0).slot_count() == 256
+  expect node.child(pages.arena, pages.root, 2).slot_count() == 4
+
+  for number in 8..256 { _ = pages.unmap(u64(number) * 4096) }
+  expect node.child(pages.arena, pages.root, 0).slot_count() == 8
+}
+
+test "scattered pages are found in under two steps on average" {
+  var rng = random.new(3)
+  numbers = List.filled_by(5000, _ => rng.next() >> 12)
+  pages = mapping(numbers)
+  expect numbers.sum(number => pages.walk_length(number * 4096)) < 2 * numbers.size
+}
+
+test "a walk stops at the guard that it misses" {
+  pages = mapping([0, 2, 1 << 40])
+  expect pages.walk_length(0) == 2
+  expect pages.walk_length(1 << 30) == 1 and pages.walk_length(1 << 60) == 0
+}
+
+test "a few pages that come and go can't keep a large table resizing" {
+  // With them, the root can widen into the dense node. Without them, it has to narrow again.
+  var pages = mapping(numbers_below(2048))
+  var repacks = 0
+  for _ in 0..512 {
+    for number in [4096, 6144, 5120] {
+      size = pages.arena_bytes()
+      pages.map(u64(number) * 4096, 0)
+      if pages.arena_bytes() < size { repacks += 1 }
+    }
+
+    for number in [5120, 6144, 4096] {
+      size = pages.arena_bytes()
+      _ = pages.unmap(u64(number) * 4096)
+      if pages.arena_bytes() < size { repacks += 1 }
+    }
+  }
+
+  expect 0 < repacks <= 512 * 6 / (2048 / 8) + 1
 }
 
 // A table beside the plainest model of one: a Map from each page to its frame.

@@ -19,17 +19,20 @@ fn check_entry(arena: Arena, tree: Entry, edit totals: Totals) {
     return
   }
 
-  var occupied = 0
+  var occupied = 0, unguarded = 0
   for slot in 0..tree.slot_count() {
     child = node.child(arena, tree, slot)
     if child.is_empty() { continue }
     expect child.top() <= tree.shift()
     expect child.prefix() >> tree.shift() == (tree.prefix() >> tree.shift()) + u64(slot)
     occupied += 1
+    if child.is_node() and child.top() == tree.shift() { unguarded += 1 }
     check_entry(arena, child, edit totals)
   }
 
   expect occupied >= 2
-  expect node.header(arena, tree).occupied == occupied
+  counts = node.header(arena, tree)
+  expect counts.occupied == occupied and counts.unguarded == unguarded
+  expect 4 * occupied > tree.slot_count() or counts.cooldown > 0
   totals.cells += 1 + tree.slot_count()
 }

@@ -5,19 +5,39 @@ import ./entry { Bit, Entry, Width }
 pub data Header {
   // The number of slots that aren't empty.
   occupied: Int,
+  // The number of child nodes with no guard. A wider node would give each of them two slots.
+  unguarded: Int,
+  // The number of pages that must still come or go beneath this node before it may be rebuilt.
+  cooldown: Int,
 }
 
 pub fn header(arena: Arena, node: Entry) -> Header {
-  Header { occupied: Int(arena.load(node.block()).low) }
+  cell = arena.load(node.block())
+  Header {
+    occupied: Int(cell.low & 0xffff_ffff),
+    unguarded: Int(cell.low >> 32),
+    cooldown: Int(cell.high),
+  }
 }
 
 fn set_header(edit arena: Arena, node: Entry, counts: Header) {
-  arena.store(node.block(), Cell { low: u64(counts.occupied), high: 0 })
+  low = u64(counts.occupied) | u64(counts.unguarded) << 32
+  arena.store(node.block(), Cell { low, high: u64(counts.cooldown) })
+}
+
+// Counts a page that has come or gone beneath a node.
+pub fn cool(edit arena: Arena, node: Entry) {
+  counts = header(arena, node)
+  if counts.cooldown > 0 {
+    set_header(edit arena, node, Header { ..counts, cooldown: counts.cooldown - 1 })
+  }
 }
 
 // Returns a node with no children yet, whose prefix is taken from this address.
-pub fn create(edit arena: Arena, address: u64, shift: Bit, width: Width) -> Entry {
-  Entry.node(address, shift, width, arena.allocate(width))
+pub fn create(edit arena: Arena, address: u64, shift: Bit, width: Width, cooldown: Int) -> Entry {
+  node = Entry.node(address, shift, width, arena.allocate(width))
+  set_header(edit arena, node, Header { occupied: 0, unguarded: 0, cooldown })
+  node
 }
 
 pub fn release(edit arena: Arena, node: Entry) { arena.release(node.block(), node.width()) }
@@ -32,8 +52,13 @@ pub fn set_child(edit arena: Arena, node: Entry, slot: Int, after: Entry) {
   before = child(arena, node, slot)
   var counts = header(arena, node)
   counts.occupied += Int(before.is_empty()) - Int(after.is_empty())
+  counts.unguarded += Int(is_unguarded(after, node)) - Int(is_unguarded(before, node))
   set_header(edit arena, node, counts)
   arena.store(node.block() + 1 + slot, Cell { low: after.tag, high: after.target })
+}
+
+fn is_unguarded(below: Entry, parent: Entry) -> Bool {
+  below.is_node() & (below.top() == parent.shift())
 }
 
 // Stores a page or a node in the slot where its prefix belongs.

@@ -2,7 +2,38 @@
 // change by many bits in one pass, and counts exactly how full the new one will be.
 import ./arena { Arena }
 import ./entry { Entry, Width, empty_entry, highest_difference, max_width, offset_bits }
-import ./node
+import ./node { Header }
+
+// A rebuild takes time for every page beneath the node, and a few well-placed pages can make a
+// small node over a huge subtree look too full and too empty by turns. So a node that's built over
+// n pages isn't rebuilt until n / 8 have come or gone, and each change pays for a fixed share of
+// the work.
+const pages_per_change = 8
+
+// Whether a node should widen or narrow, and has cooled down enough to do so.
+pub fn is_due(arena: Arena, tree: Entry) -> Bool {
+  if not tree.is_node() { return false }
+  counts = node.header(arena, tree)
+  counts.cooldown == 0 and (is_sparse(tree, counts) or may_widen(tree, counts))
+}
+
+// Narrowing waits for a quarter, so that a node that has just widened isn't close to it.
+fn is_sparse(tree: Entry, counts: Header) -> Bool { 4 * counts.occupied <= tree.slot_count() }
+
+// This is only a hint, since one half of an unguarded child may be empty. `build` decides.
+fn may_widen(tree: Entry, counts: Header) -> Bool {
+  tree.shift() > offset_bits
+    and tree.width() < max_width
+    and node.is_half_full(counts.occupied + counts.unguarded, tree.width() + 1)
+}
+
+// Rebuilds a subtree if it's due.
+pub fn resize(edit arena: Arena, tree: Entry) -> Entry {
+  if not is_due(arena, tree) { return tree }
+  var pages = List<Entry>()
+  dismantle(edit arena, tree, edit pages)
+  build(edit arena, pages)
+}
 
 // Rebuilds a whole tree in a new arena, which leaves no free blocks. The old arena is dropped
 // first.
@@ -37,7 +68,7 @@ fn build(edit arena: Arena, pages: [Entry]) -> Entry {
   top = highest_difference(pages[0].prefix(), pages[pages.size - 1].prefix()) + 1
   width = widest_half_full(pages, top)
   shift = top - width
-  tree = node.create(edit arena, pages[0].prefix(), shift, width)
+  tree = node.create(edit arena, pages[0].prefix(), shift, width, pages.size / pages_per_change)
 
   var start = 0
   for end in 1..=pages.size {
