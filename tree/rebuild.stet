@@ -45,6 +45,7 @@ pub fn repack(edit arena: Arena, root: Entry) -> Entry {
 }
 
 // Releases a tree's nodes, and lists its pages in order of address.
+// allow(may-not-terminate): each level uses up at least one of a page number's 52 bits.
 fn dismantle(edit arena: Arena, tree: Entry, edit pages: List<Entry>) {
   if tree.is_node() {
     for slot in 0..tree.slot_count() {
@@ -61,6 +62,7 @@ fn dismantle(edit arena: Arena, tree: Entry, edit pages: List<Entry>) {
 //
 // A node with c children takes at most 2c + 1 cells, which is at most 5(c - 1). The c - 1 of all
 // the nodes add up to one less than the number of pages, so the tree takes under 5 cells a page.
+// allow(may-not-terminate): each level uses up at least one of a page number's 52 bits.
 fn build(edit arena: Arena, pages: [Entry]) -> Entry {
   require not pages.is_empty()
 
