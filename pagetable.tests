@@ -126,6 +126,20 @@ test "a dense region becomes one node, in whatever order it's mapped" {
   for number in numbers_below(4096) { expect pages.walk_length(number * 4096) == 1 }
 }
 
+test "a region that grows past its node widens it only if that's half full" {
+  expect mapping(numbers_below(63) + [64]).root.slot_count() == 128
+  expect mapping(numbers_below(62) + [64]).root.slot_count() < 128
+}
+
+test "pages at every power of two don't give a dense region a level for each" {
+  var pages = mapping(numbers_below(4096))
+  for number in each(Order.all).arrange(List.filled_by(40, n => u64(1) << (12 + n))) {
+    pages.map(number * 4096, 0)
+  }
+
+  expect pages.walk_length(0) <= 26
+}
+
 test "each neighborhood gets its own width" {
   far: u64 = 1 << 40
   var pages = mapping(numbers_below(256) + [far, far + 2])

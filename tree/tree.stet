@@ -1,7 +1,7 @@
 // Walks and edits a tree of entries. An edit returns the entry that takes its subtree's place, and
 // leaves it to the caller to resize that one.
 import ./arena { Arena }
-import ./entry { Entry, empty_entry, highest_difference }
+import ./entry { Bit, Entry, empty_entry, highest_difference, max_width }
 import ./node
 import ./rebuild
 
@@ -25,7 +25,7 @@ pub fn walk_length(arena: Arena, tree: Entry, address: u64) -> Int {
 // allow(may-not-terminate): each level uses up at least one of a page number's 52 bits.
 pub fn insert(edit arena: Arena, tree: Entry, page: Entry) -> Entry {
   if tree.is_empty() { return page }
-  slot = tree.slot_for(page.prefix()) else return split_guard(edit arena, tree, page)
+  slot = tree.slot_for(page.prefix()) else return insert_beside(edit arena, tree, page)
 
   below = insert(edit arena, node.child(arena, tree, slot), page)
   record_change(edit arena, tree, slot, below)
@@ -59,18 +59,47 @@ fn collapse(edit arena: Arena, tree: Entry) -> Entry {
   survivor
 }
 
-// Puts a new node at the bit where a page departs from a tree's guard.
-fn split_guard(edit arena: Arena, tree: Entry, page: Entry) -> Entry {
+// Adds a page that doesn't match a tree's guard.
+fn insert_beside(edit arena: Arena, tree: Entry, page: Entry) -> Entry {
   bit = highest_difference(tree.prefix(), page.prefix())
+  can_widen = tree.is_node()
+    and bit == tree.top()
+    and tree.width() < max_width
+    and node.is_half_full(node.header(arena, tree).occupied + 1, tree.width() + 1)
 
+  parent = if can_widen {
+    widen_upward(edit arena, tree)
+  } else {
+    split_guard(edit arena, tree, bit)
+  }
+
+  node.adopt(edit arena, parent, page)
+  node.check_half_full(arena, parent)
+  parent
+}
+
+// Turns the last bit of a node's guard into an index bit. That leaves the children as they are, so
+// unlike a rebuild it needn't wait for the node to cool down.
+fn widen_upward(edit arena: Arena, tree: Entry) -> Entry {
+  cooldown = node.header(arena, tree).cooldown
+  wider = node.create(edit arena, tree.prefix(), tree.shift(), tree.width() + 1, cooldown)
+  for slot in 0..tree.slot_count() {
+    child = node.child(arena, tree, slot)
+    if not child.is_empty() { node.adopt(edit arena, wider, child) }
+  }
+
+  node.release(edit arena, tree)
+  wider
+}
+
+// Returns a new node above a tree, whose index begins at this bit of the tree's guard.
+fn split_guard(edit arena: Arena, tree: Entry, bit: Bit) -> Entry {
   // Two children make four slots half full, so the node takes a second bit if the guard has one.
   shift = max(bit - 1, tree.top())
 
   // Rebuilding the new node would rebuild the old tree too, so it has to wait just as long.
   cooldown = if tree.is_node() { node.header(arena, tree).cooldown } else { 0 }
-  fork = node.create(edit arena, page.prefix(), shift, bit + 1 - shift, cooldown)
+  fork = node.create(edit arena, tree.prefix(), shift, bit + 1 - shift, cooldown)
   node.adopt(edit arena, fork, tree)
-  node.adopt(edit arena, fork, page)
-  node.check_half_full(arena, fork)
   fork
 }
