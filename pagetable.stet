@@ -33,11 +33,17 @@ pub fn PageTable.new() -> PageTable {
 
 // Returns the physical address for a virtual one, or none if it faults.
 pub fn PageTable.translate(self, address: u64) -> u64? {
+  claim never allocates
+
   (try tree.walk(@arena, @root, address)).translate(address)
 }
 
 // Maps the page that starts at one address to the frame that starts at another.
 pub fn PageTable.map(edit self, page: u64, frame: u64) fails Refusal {
+  claim fails == (page % 4096 != 0 or frame % 4096 != 0 or (old self).translate(page) is not none)
+  claim if succeeds { @page_count == old @page_count + 1 } else { identical(self, old self) }
+  claim if succeeds { @arena_bytes() <= 128 * @page_count }
+
   check_aligned(page)
   check_aligned(frame)
   if @translate(page) is not none { fail :already_mapped(page) }
@@ -49,6 +55,14 @@ pub fn PageTable.map(edit self, page: u64, frame: u64) fails Refusal {
 
 // Unmaps the page that starts at an address. Returns its frame, or none if it wasn't mapped.
 pub fn PageTable.unmap(edit self, page: u64) -> u64? fails Refusal {
+  claim fails == (page % 4096 != 0)
+  claim if succeeds { result == (old self).translate(page) }
+  claim if succeeds and result is not none {
+    @page_count == old @page_count - 1 and @arena_bytes() <= 128 * @page_count
+  } else {
+    identical(self, old self)
+  }
+
   check_aligned(page)
   frame = try @translate(page)
 
@@ -66,7 +80,7 @@ pub fn PageTable.arena_bytes(self) -> Int { @arena.size() * cell_size }
 
 // Resizes the root if it's due, and keeps the arena within its bound. One repack does both.
 fn PageTable.tidy(edit self) {
-  claim not @is_too_large()
+  claim not @is_too_large() and @page_count == old @page_count
 
   if @is_too_large() or rebuild.is_due(@arena, @root) {
     @root = rebuild.repack(edit @arena, @root)
