@@ -157,6 +157,11 @@ test "scattered pages are found in under two steps on average" {
   expect numbers.sum(number => pages.walk_length(number * 4096)) < 2 * numbers.size
 }
 
+test "pages at every power of four are the worst case for the rule on widening" {
+  pages = mapping(each(Order.all).arrange(List.filled_by(26, n => u64(1) << (2 * n)) + [0]))
+  expect pages.walk_length(0) == 26
+}
+
 test "a walk stops at the guard that it misses" {
   pages = mapping([0, 2, 1 << 40])
   expect pages.walk_length(0) == 2
@@ -278,4 +283,23 @@ test "a table agrees with the model as it fills, churns and drains" (seed: u64) 
   twins.compare_near_misses()
   for page in twins.model.keys() { twins.unmap(page) }
   twins.compare_pages()
+}
+
+test "every node that a call makes or resizes is at least half full" (seed: u64) {
+  var rng = random.new(seed), pages = PageTable.new(), before = Map<u64, audit.Fill>()
+  stride_bit = rng.between(12, 56)
+  for map_chance in [0.9, 0.1] {
+    for _ in 0..150 {
+      page = u64(rng.below(1 << rng.between(1, 8))) << stride_bit
+      if not rng.chance(map_chance) {
+        _ = pages.unmap(page)
+      } else if pages.translate(page) is none {
+        pages.map(page, 0)
+      }
+
+      after = audit.check(pages.arena, pages.root).nodes
+      for tag, fill in after { expect before.has(tag) or 2 * fill.occupied >= fill.slots }
+      before = after
+    }
+  }
 }

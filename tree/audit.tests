@@ -3,7 +3,10 @@ import ./arena { Arena }
 import ./entry { Entry }
 import ./node
 
-pub data Totals { pages: Int = 0, cells: Int = 0 }
+pub data Fill { occupied: Int, slots: Int }
+
+// The key of `nodes` is a node's tag, which stays the same when it moves but not when it's resized.
+pub data Totals { pages: Int = 0, cells: Int = 0, nodes: Map<u64, Fill> = Map() }
 
 // Expects every rule on a tree's structure, and returns what it holds.
 pub fn check(arena: Arena, root: Entry) -> Totals {
@@ -33,6 +36,11 @@ fn check_entry(arena: Arena, tree: Entry, edit totals: Totals) {
   expect occupied >= 2
   counts = node.header(arena, tree)
   expect counts.occupied == occupied and counts.unguarded == unguarded
-  expect 4 * occupied > tree.slot_count() or counts.cooldown > 0
+  if counts.cooldown == 0 {
+    expect 4 * occupied > tree.slot_count()
+    expect occupied + unguarded < tree.slot_count() or tree.shift() == 12
+  }
+
+  totals.nodes[tree.tag] = Fill { occupied, slots: tree.slot_count() }
   totals.cells += 1 + tree.slot_count()
 }
