@@ -1,0 +1,61 @@
+// Runs a million pages of each layout through the built package, which is too many for a plain
+// test.
+import pagetable { PageTable, page_size }
+import ../bench/layouts { Layout }
+
+const page_count = 1_000_000
+
+fn main() {
+  for layout in Layout.all { fill_and_drain(layout) }
+  tease_a_dense_region()
+}
+
+table longest_walk(layout: Layout) -> Int {
+  :dense     => 1
+  :falling   => 2
+  :scattered => 5
+  :objects   => 7
+  :fractal   => 10
+}
+
+fn fill_and_drain(layout: Layout) {
+  var pages = PageTable.new()
+  addresses = layout.pages(page_count)
+  for n, page in addresses {
+    pages.map(page, frame(n))
+    check_space(pages)
+  }
+
+  for n, page in addresses {
+    if pages.translate(page + 1) != frame(n) + 1 { panic("{layout.name} lost page {n}") }
+    if pages.walk_length(page) > longest_walk(layout) { panic("{layout.name} has a long walk") }
+  }
+
+  for n, page in addresses {
+    if pages.unmap(page) != frame(n) { panic("{layout.name} lost page {n} as it drained") }
+    if pages.translate(page) is not none { panic("{layout.name} kept page {n}") }
+    check_space(pages)
+  }
+}
+
+// If each round rebuilt the region, this would take hours, and not a second.
+fn tease_a_dense_region() {
+  region: u64 = (1 << 20) * page_size
+  strays = [2 * region, 3 * region, 2 * region + region / 2]
+  var pages = PageTable.new()
+  for n in 0..1 << 20 { pages.map(frame(n), frame(n)) }
+
+  start = Clock.monotonic()
+  for _ in 0..200_000 {
+    for page in strays { pages.map(page, 0) }
+    for page in strays { _ = pages.unmap(page) }
+    check_space(pages)
+    if Clock.monotonic() - start > 120s { panic("the table is spending its time resizing") }
+  }
+}
+
+fn frame(n: Int) -> u64 { u64(n) * page_size }
+
+fn check_space(pages: PageTable) {
+  if pages.arena_bytes() > 128 * pages.page_count { panic("the arena is too large") }
+}
