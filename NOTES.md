@@ -14,3 +14,11 @@
 5. Walks stay short: nodes widen where my pages are dense, and no walk visits a node that has nothing to choose between.
 6. A call that's refused changes nothing.
 7. No pattern of maps and unmaps makes the table spend its time resizing.
+
+## Other rules
+- Mapping a page that's already mapped is refused, even to the same frame. To move a page, unmap it first.
+- Several pages may share a frame. The table keeps no permissions, and doesn't track which frames are in use.
+- If both of `map`'s addresses are misaligned, the refusal names the page.
+- The arena grows as it's needed, so `map` is never refused for lack of room. An empty table's arena takes no bytes.
+- A node stops widening at 2^31 slots. Further pages go in nodes beneath or beside it.
+- A table's shape, and so its walk lengths and its size, can depend on the order in which pages came and went.
