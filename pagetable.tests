@@ -126,6 +126,33 @@ test "a dense region becomes one node, in whatever order it's mapped" {
   for number in numbers_below(4096) { expect pages.walk_length(number * 4096) == 1 }
 }
 
+fn mapping_in_step(page_numbers: [u64]) -> PageTable {
+  var pages = PageTable.new()
+  for number in page_numbers { pages.map(number * 4096, number * 4096) }
+  pages
+}
+
+test "adjacent pages with adjacent frames need no node, wherever they start" {
+  numbers = each(Order.rising, Order.falling).arrange(numbers_below(5000).map(n => n + 777))
+  pages = mapping_in_step(numbers)
+  expect pages.arena_bytes() == 0
+  for number in numbers {
+    expect pages.translate(number * 4096 + 5) == number * 4096 + 5
+  }
+
+  expect pages.translate(777 * 4096 - 1) is none and pages.translate(5777 * 4096) is none
+}
+
+test "a run doesn't go on past the end of either address space" {
+  var pages = PageTable.new()
+  pages.map(0x1000, last_page)
+  pages.map(0x2000, 0)
+  pages.map(last_page, 0x5000)
+  pages.map(0, 0x6000)
+  expect pages.translate(0x1fff) == u64.max_value() and pages.translate(0x2000) == 0
+  expect pages.translate(last_page) == 0x5000 and pages.translate(0) == 0x6000
+}
+
 test "a region that grows past its node widens it only if that's half full" {
   expect mapping(numbers_below(63) + [64]).root.slot_count() == 128
   expect mapping(numbers_below(62) + [64]).root.slot_count() < 128
@@ -189,16 +216,34 @@ test "a few pages that come and go can't keep a large table resizing" {
   expect 0 < repacks <= 512 * 6 / (2048 / 8) + 1
 }
 
+// How frames are chosen. In step with the pages, they make runs whatever order the pages come in.
+type Frames = in_turn | in_step | in_step_mostly | scattered
+
 // A table beside the plainest model of one: a Map from each page to its frame.
-type Twins { pages: PageTable = PageTable.new(), model: Map<u64, u64> = Map(), next_frame: u64 = 0 }
+type Twins {
+  frames: Frames,
+  pages: PageTable = PageTable.new(),
+  model: Map<u64, u64> = Map(),
+  turn: u64 = 0,
+}
+
+fn Twins.frame_for(edit self, page: u64) -> u64 {
+  @turn += 1
+  match @frames {
+    :in_turn => @turn * 4096
+    :in_step => page -% 0x5000  // Frames pass the end of their space, where pages don't.
+    :in_step_mostly => if @turn % 16 == 0 { 0 } else { page }
+    :scattered => (@turn *% 0x9e37_79b9_7f4a_7c15) & last_page
+  }
+}
 
 fn Twins.map(edit self, page: u64) {
-  @next_frame += 4096
+  frame = @frame_for(page)
   if @model.has(page) {
-    expect @pages.map(page, @next_frame) fails :already_mapped(_)
+    expect @pages.map(page, frame) fails :already_mapped(_)
   } else {
-    @pages.map(page, @next_frame)
-    @model[page] = @next_frame
+    @pages.map(page, frame)
+    @model[page] = frame
   }
 
   @compare_at(page)
@@ -249,8 +294,8 @@ fn Run.pages(self) -> List<u64> {
 type Step = map(Run) | unmap(Run)
 type Steps = List<Step> where it.size <= 24
 
-test "runs of maps and unmaps agree with the model" (steps: Steps) {
-  var twins = Twins {}
+test "runs of maps and unmaps agree with the model" (steps: Steps, frames: Frames) {
+  var twins = Twins { frames }
   for step in steps {
     match step {
       :map(run) => for page in run.pages() { twins.map(page) }
@@ -264,8 +309,8 @@ test "runs of maps and unmaps agree with the model" (steps: Steps) {
 }
 
 // Pages vary only in a few chosen bits, which gives both dense nodes and guards between them.
-test "a table agrees with the model as it fills, churns and drains" (seed: u64) {
-  var rng = random.new(seed), twins = Twins {}, varying: u64 = 0
+test "a table agrees with the model as it fills, churns and drains" (seed: u64, frames: Frames) {
+  var rng = random.new(seed), twins = Twins { frames }, varying: u64 = 0
   for _ in 0..3 {
     varying |= u64((1 << rng.between(1, 4)) - 1) <<% rng.between(12, 63)
   }
@@ -283,6 +328,29 @@ test "a table agrees with the model as it fills, churns and drains" (seed: u64) 
   twins.compare_near_misses()
   for page in twins.model.keys() { twins.unmap(page) }
   twins.compare_pages()
+}
+
+// Stretches of adjacent pages come and go in either direction, so that leaves meet, merge and
+// split.
+test "stretches of adjacent pages agree with the model" (seed: u64, frames: Frames) {
+  var rng = random.new(seed), twins = Twins { frames }
+  base = Neighborhood.all[rng.below(4)].start
+  room = 1 << rng.between(3, 9)
+  for map_chance in [0.8, 0.2] {
+    for _ in 0..25 {
+      first = rng.below(room)
+      numbers = List.filled_by(rng.between(1, 1 << rng.below(7)), n => u64(first + n))
+      is_mapping = rng.chance(map_chance)
+      for number in Order.all[rng.below(3)].arrange(numbers) {
+        page = base +% number * 4096
+        if is_mapping { twins.map(page) } else { twins.unmap(page) }
+      }
+
+      twins.compare_pages()
+    }
+  }
+
+  twins.compare_near_misses()
 }
 
 test "every node that a call makes or resizes is at least half full" (seed: u64) {

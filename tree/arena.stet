@@ -13,6 +13,8 @@ const end_of_list = u64.max_value()
 pub type Arena {
   cells: List<Cell> = [],
   first_free: [u64; max_width + 1] = [end_of_list; max_width + 1],
+  // How many pages may be merged into leaves for now (see leaf.stet).
+  pub allowance: Int = 0,
 }
 
 pub fn Arena.new() -> Arena { Arena {} }

@@ -18,7 +18,7 @@ pub fn check(arena: Arena, root: Entry) -> Totals {
 fn check_entry(arena: Arena, tree: Entry, edit totals: Totals) {
   if tree.is_empty() { return }
   if not tree.is_node() {
-    totals.pages += 1
+    totals.pages += tree.span()
     return
   }
 
@@ -27,9 +27,9 @@ fn check_entry(arena: Arena, tree: Entry, edit totals: Totals) {
     child = node.child(arena, tree, slot)
     if child.is_empty() { continue }
     expect child.top() <= tree.shift()
-    expect child.prefix() >> tree.shift() == (tree.prefix() >> tree.shift()) + u64(slot)
+    expect child.start() >> tree.shift() == (tree.start() >> tree.shift()) + u64(slot)
     occupied += 1
-    if child.is_node() and child.top() == tree.shift() { unguarded += 1 }
+    if child.top() == tree.shift() { unguarded += 1 }
     check_entry(arena, child, edit totals)
   }
 

@@ -1,6 +1,7 @@
-// One entry of the table, which is empty, maps a page, or points to a node of further entries.
+// One entry of the table, which is empty, is a leaf that maps pages, or points to a node of further
+// entries.
 //
-// An entry divides an address into three runs of bits:
+// A node's entry divides an address into three runs of bits:
 //
 //     63               top           shift             0
 //     |     prefix      |    index    |  left for later |
@@ -8,9 +9,13 @@
 // The prefix has to match, and the index then picks one of the node's slots. The entry's guard is
 // the end of its prefix: the bits that no node above it has looked at. Storing the whole prefix,
 // and not just the guard, takes no more room, and lets an entry move between nodes unchanged.
+//
+// A leaf is a run of adjacent pages with adjacent frames. It stores its first address and its size,
+// so its prefix is the bits that all of its pages share, and it needn't start at a round address.
 
 pub const offset_bits = 12
-const offset_mask: u64 = (1 << offset_bits) - 1
+pub const page_size: u64 = 1 << offset_bits
+const offset_mask: u64 = page_size - 1
 
 // The position of a bit in an address.
 pub type Bit = Int where 0 <= it < 64
@@ -19,15 +24,31 @@ pub type Bit = Int where 0 <= it < 64
 pub const max_width = 31
 pub type Width = Int where 0 <= it <= max_width
 
-// No prefix reaches into a page's offset, so the tag keeps the shift in bits 0 to 5 and the width
-// in bits 6 to 10. A page has a width of 0. The target is its frame, or else a node's place in the
-// arena.
+// The number of pages that a leaf spans, in the 22 bits that an entry has to spare.
+pub const max_span = (1 << 22) - 1
+pub type Span = Int where 0 <= it <= max_span
+
+// No address that's stored reaches into a page's offset, which leaves 12 bits of each word free:
+//
+//             tag                                       target
+//             63..12       11   10..6   5..0            63..52          51..0
+//     node    prefix        1   width   shift           0               its block in the arena
+//     run     first page    0   0, top of the span      rest of span    first frame
+//
+// An empty entry is a run of no pages.
 pub data Entry { tag: u64, target: u64 }
+
+const node_flag: u64 = 1 << 11
 
 pub const empty_entry = Entry { tag: 0, target: 0 }
 
-pub fn Entry.page(address: u64, frame: u64) -> Entry {
-  Entry { tag: page_tag(address), target: frame }
+pub fn Entry.page(address: u64, frame: u64) -> Entry { Entry.run(address, 1, frame) }
+
+pub fn Entry.run(start: u64, span: Span, frame: u64) -> Entry {
+  Entry {
+    tag: start & ~offset_mask | u64(span) >> 12,
+    target: (u64(span) & 0xfff) << 52 | frame >> offset_bits,
+  }
 }
 
 // Returns the entry for a node whose prefix is taken from this address.
@@ -35,23 +56,37 @@ pub fn Entry.node(address: u64, shift: Bit, width: Width, block: Size) -> Entry 
   require shift >= offset_bits, width >= 1, shift + width <= 64
   claim result.shift() == shift and result.width() == width and result.block() == block
   claim agree_from(shift + width, result.tag, address)
-  claim (result.prefix() >> shift) & ((1 << width) - 1) == 0
+  claim (result.start() >> shift) & ((1 << width) - 1) == 0
 
   prefix = address >> shift >> width << width << shift
-  Entry { tag: prefix | u64(width) << 6 | u64(shift), target: u64(block) }
+  Entry { tag: prefix | node_flag | u64(width) << 6 | u64(shift), target: u64(block) }
 }
 
-fn page_tag(address: u64) -> u64 { address & ~offset_mask | offset_bits }
+pub fn Entry.is_empty(self) -> Bool { @tag | @target == 0 }
+pub fn Entry.is_node(self) -> Bool { @tag & node_flag != 0 }
 
-pub fn Entry.is_empty(self) -> Bool { @tag == 0 }
-pub fn Entry.is_node(self) -> Bool { @width() != 0 }
+// Returns the first address that a node or a leaf covers.
+pub fn Entry.start(self) -> u64 { @tag & ~offset_mask }
 
-pub fn Entry.prefix(self) -> u64 { @tag & ~offset_mask }
+// Returns the position of the lowest bit of a node's or a leaf's prefix.
+pub fn Entry.top(self) -> Int {
+  if @is_node() {
+    @shift() + @width()
+  } else {
+    ((@start() ^ @last_page()) | offset_mask).bit_width()
+  }
+}
+
+// These are for nodes.
 pub fn Entry.shift(self) -> Bit { Int(@tag & 63) }
 pub fn Entry.width(self) -> Width { Int(@tag >> 6 & 31) }
-pub fn Entry.top(self) -> Int { @shift() + @width() }
 pub fn Entry.slot_count(self) -> Int { 1 << @width() }
 pub fn Entry.block(self) -> Size { Size(@target) }
+
+// These are for leaves.
+pub fn Entry.span(self) -> Span { Int((@tag <<% 12 | @target >> 52) & max_span) }
+pub fn Entry.last_page(self) -> u64 { @start() + u64(@span() - 1) * page_size }
+pub fn Entry.first_frame(self) -> u64 { @target <<% offset_bits }
 
 // Returns the slot that a node has for an address, or none if the address doesn't match its guard.
 pub fn Entry.slot_for(self, address: u64) -> Int? {
@@ -65,10 +100,15 @@ pub fn Entry.slot_for(self, address: u64) -> Int? {
   if index >> @width() == 0 { Int(index) } else { none }
 }
 
-// Returns the physical address, if this entry maps the page that the address is in.
-pub fn Entry.translate(self, address: u64) -> u64? {
-  if @tag == page_tag(address) { @target | address & offset_mask } else { none }
+// Returns how far into a leaf an address is, or none if it's outside.
+pub fn Entry.offset_of(self, address: u64) -> u64? {
+  // An address before the start wraps around, to an offset that's past the end.
+  offset = address -% @start()
+  if offset >> offset_bits < u64(@span()) { offset } else { none }
 }
+
+// Returns the physical address, if this run maps the page that the address is in.
+pub fn Entry.translate(self, address: u64) -> u64? { @first_frame() + (try @offset_of(address)) }
 
 // A page's entry answers for its own 4,096 addresses and no others, wherever a walk may have
 // strayed.

@@ -5,7 +5,7 @@ import ./entry { Bit, Entry, Width }
 pub data Header {
   // The number of slots that aren't empty.
   occupied: Int,
-  // The number of child nodes with no guard. A wider node would give each of them two slots.
+  // The number of children with no guard. A wider node would give each of them two slots.
   unguarded: Int,
   // The number of pages that must still come or go beneath this node before it may be rebuilt.
   cooldown: Int,
@@ -58,12 +58,12 @@ pub fn set_child(edit arena: Arena, node: Entry, slot: Int, after: Entry) {
 }
 
 fn is_unguarded(below: Entry, parent: Entry) -> Bool {
-  below.is_node() & (below.top() == parent.shift())
+  not below.is_empty() and below.top() == parent.shift()
 }
 
-// Stores a page or a node in the slot where its prefix belongs.
+// Stores a leaf or a node in the slot where its prefix belongs.
 pub fn adopt(edit arena: Arena, node: Entry, orphan: Entry) {
-  slot = node.slot_for(orphan.prefix()) else panic("a child shares its parent's prefix")
+  slot = node.slot_for(orphan.start()) else panic("a child shares its parent's prefix")
   set_child(edit arena, node, slot, orphan)
 }
 

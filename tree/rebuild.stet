@@ -1,14 +1,15 @@
-// Resizes nodes, by taking a subtree apart and building it again from its pages. That lets a node
+// Resizes nodes, by taking a subtree apart and building it again from its leaves. That lets a node
 // change by many bits in one pass, and counts exactly how full the new one will be.
 import ./arena { Arena }
 import ./entry { Entry, Width, empty_entry, highest_difference, max_width, offset_bits }
+import ./leaf
 import ./node { Header }
 
-// A rebuild takes time for every page beneath the node, and a few well-placed pages can make a
+// A rebuild takes time for every leaf beneath the node, and a few well-placed pages can make a
 // small node over a huge subtree look too full and too empty by turns. So a node that's built over
-// n pages isn't rebuilt until n / 8 have come or gone, and each change pays for a fixed share of
-// the work.
-const pages_per_change = 8
+// n leaves isn't rebuilt until there have been n / 8 changes, and each one pays for a fixed share
+// of the work.
+const leaves_per_change = 8
 
 // Whether a node should widen or narrow, and has cooled down enough to do so.
 pub fn is_due(arena: Arena, tree: Entry) -> Bool {
@@ -30,52 +31,59 @@ fn may_widen(tree: Entry, counts: Header) -> Bool {
 // Rebuilds a subtree if it's due.
 pub fn resize(edit arena: Arena, tree: Entry) -> Entry {
   if not is_due(arena, tree) { return tree }
-  var pages = List<Entry>()
-  dismantle(edit arena, tree, edit pages)
-  build(edit arena, pages)
+  var leaves = List<Entry>()
+  dismantle(edit arena, tree, edit leaves)
+  build(edit arena, leaves)
 }
 
 // Rebuilds a whole tree in a new arena, which leaves no free blocks. The old arena is dropped
 // first.
 pub fn repack(edit arena: Arena, root: Entry) -> Entry {
-  var pages = List<Entry>()
-  dismantle(edit arena, root, edit pages)
+  var leaves = List<Entry>()
+  dismantle(edit arena, root, edit leaves)
+  allowance = arena.allowance
   arena = Arena.new()
-  if pages.is_empty() { empty_entry } else { build(edit arena, pages) }
+  arena.allowance = allowance
+  if leaves.is_empty() { empty_entry } else { build(edit arena, leaves) }
 }
 
-// Releases a tree's nodes, and lists its pages in order of address.
+// Releases a tree's nodes, and lists its leaves in order of address.
 // allow(may-not-terminate): each level uses up at least one of a page number's 52 bits.
-fn dismantle(edit arena: Arena, tree: Entry, edit pages: List<Entry>) {
+fn dismantle(edit arena: Arena, tree: Entry, edit leaves: List<Entry>) {
   if tree.is_node() {
     for slot in 0..tree.slot_count() {
-      dismantle(edit arena, node.child(arena, tree, slot), edit pages)
+      dismantle(edit arena, node.child(arena, tree, slot), edit leaves)
     }
 
     node.release(edit arena, tree)
   } else if not tree.is_empty() {
-    pages.push(tree)
+    leaves.push(tree)
   }
 }
 
-// Builds a tree of pages that are in order, with every node as wide as it may be.
+// Builds a tree of leaves that are in order, with every node as wide as it may be.
 //
 // A node with c children takes at most 2c + 1 cells, which is at most 5(c - 1). The c - 1 of all
-// the nodes add up to one less than the number of pages, so the tree takes under 5 cells a page.
-// allow(may-not-terminate): each level uses up at least one of a page number's 52 bits.
-fn build(edit arena: Arena, pages: [Entry]) -> Entry {
-  require not pages.is_empty()
+// the nodes add up to one less than the number of leaves, so they take under 5 cells a leaf.
+// allow(may-not-terminate): each call uses up one of a page number's 52 bits, or splits a leaf.
+pub fn build(edit arena: Arena, leaves: [Entry]) -> Entry {
+  require not leaves.is_empty()
 
-  if pages.size == 1 { return pages[0] }
-  top = highest_difference(pages[0].prefix(), pages[pages.size - 1].prefix()) + 1
-  width = widest_half_full(pages, top)
+  if leaves.size == 1 { return leaves[0] }
+  if leaf.merge(edit arena, leaves) is some(merged) { return merged }
+
+  top = highest_difference(leaves[0].start(), leaves[leaves.size - 1].last_page()) + 1
+  width = widest_half_full(leaves, top)
   shift = top - width
-  tree = node.create(edit arena, pages[0].prefix(), shift, width, pages.size / pages_per_change)
+  if leaves.any(each_leaf => each_leaf.top() > shift) {
+    return build(edit arena, split_above(leaves, shift))
+  }
 
+  tree = node.create(edit arena, leaves[0].start(), shift, width, leaves.size / leaves_per_change)
   var start = 0
-  for end in 1..=pages.size {
-    if end == pages.size or pages[end].prefix() >> shift != pages[start].prefix() >> shift {
-      subtree = build(edit arena, pages[start..end])
+  for end in 1..=leaves.size {
+    if end == leaves.size or leaves[end].start() >> shift != leaves[start].start() >> shift {
+      subtree = build(edit arena, leaves[start..end])
       node.adopt(edit arena, tree, subtree)
       start = end
     }
@@ -85,13 +93,29 @@ fn build(edit arena: Arena, pages: [Entry]) -> Entry {
   tree
 }
 
-// Returns the most index bits, from `top` down, that leave a node of these pages at least half
-// full.
-fn widest_half_full(pages: [Entry], top: Int) -> Width {
+// Splits each leaf that wouldn't fit in one slot. Its pages can merge again beneath their slots.
+fn split_above(leaves: [Entry], shift: Int) -> List<Entry> {
+  var pieces = List<Entry>()
+  for whole in leaves {
+    if whole.top() > shift { leaf.split(whole, edit pieces) } else { pieces.push(whole) }
+  }
+
+  pieces
+}
+
+// Returns the most index bits, from `top` down, that leave a node of these leaves at least half
+// full. A leaf counts for two slots at most, so the answer is exact only if each one fits in a
+// slot.
+fn widest_half_full(leaves: [Entry], top: Int) -> Width {
   // Two neighbors are in different slots once the index takes in the highest bit where they differ.
+  // So are the two ends of a leaf.
   var partings = [0; 64]
-  for at in 1..pages.size {
-    partings[highest_difference(pages[at - 1].prefix(), pages[at].prefix())] += 1
+  for at, current in leaves {
+    if at > 0 {
+      partings[highest_difference(leaves[at - 1].last_page(), current.start())] += 1
+    }
+
+    partings[current.top() - 1] += 1
   }
 
   // Another bit never makes a node fuller, so the search can stop at the first that's too many.

@@ -22,7 +22,7 @@ test root_slots {
 
 fn prefixes_below(arena: Arena, tree: Entry) -> List<u64> {
   if tree.is_empty() { return [] }
-  if not tree.is_node() { return [tree.prefix()] }
+  if not tree.is_node() { return [tree.start()] }
   List
     .filled_by(tree.slot_count(), slot => prefixes_below(arena, node.child(arena, tree, slot)))
     .flat_map(prefixes => prefixes)

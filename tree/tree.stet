@@ -1,11 +1,12 @@
 // Walks and edits a tree of entries. An edit returns the entry that takes its subtree's place, and
 // leaves it to the caller to resize that one.
 import ./arena { Arena }
-import ./entry { Bit, Entry, empty_entry, highest_difference, max_width }
+import ./entry { Bit, Entry, highest_difference, max_width }
+import ./leaf
 import ./node
 import ./rebuild
 
-// Returns the page or the empty entry where an address's walk ends, or none if a guard stops it.
+// Returns the leaf or the empty entry where an address's walk ends, or none if a guard stops it.
 pub fn walk(arena: Arena, root: Entry, address: u64) -> Entry? {
   var at = root
   while at.is_node() { at = node.child(arena, at, try at.slot_for(address)) }
@@ -25,7 +26,8 @@ pub fn walk_length(arena: Arena, tree: Entry, address: u64) -> Int {
 // allow(may-not-terminate): each level uses up at least one of a page number's 52 bits.
 pub fn insert(edit arena: Arena, tree: Entry, page: Entry) -> Entry {
   if tree.is_empty() { return page }
-  slot = tree.slot_for(page.prefix()) else return insert_beside(edit arena, tree, page)
+  if not tree.is_node() { return insert_at_leaf(edit arena, tree, page) }
+  slot = tree.slot_for(page.start()) else return insert_beside(edit arena, tree, page)
 
   below = insert(edit arena, node.child(arena, tree, slot), page)
   record_change(edit arena, tree, slot, below)
@@ -35,12 +37,28 @@ pub fn insert(edit arena: Arena, tree: Entry, page: Entry) -> Entry {
 // Removes a page that's in the tree.
 // allow(may-not-terminate): each level uses up at least one of a page number's 52 bits.
 pub fn remove(edit arena: Arena, tree: Entry, page: u64) -> Entry {
-  if not tree.is_node() { return empty_entry }
+  if not tree.is_node() { return remove_at_leaf(edit arena, tree, page) }
   slot = tree.slot_for(page) else panic("a mapped page matches every guard above it")
 
   below = remove(edit arena, node.child(arena, tree, slot), page)
   record_change(edit arena, tree, slot, below)
   if node.header(arena, tree).occupied == 1 { collapse(edit arena, tree) } else { tree }
+}
+
+fn insert_at_leaf(edit arena: Arena, tree: Entry, page: Entry) -> Entry {
+  if leaf.with_page(tree, page) is some(longer) { return longer }
+  if highest_difference(tree.start(), page.start()) >= tree.top() {
+    return insert_beside(edit arena, tree, page)
+  }
+
+  rebuild.build(edit arena, if page.start() < tree.start() { [page, tree] } else { [tree, page] })
+}
+
+fn remove_at_leaf(edit arena: Arena, tree: Entry, page: u64) -> Entry {
+  (before, after) = leaf.around(tree, page)
+  if before.is_empty() { return after }
+  if after.is_empty() { return before }
+  rebuild.build(edit arena, [before, after])
 }
 
 // Stores what an edit left in one of a node's slots.
@@ -61,7 +79,7 @@ fn collapse(edit arena: Arena, tree: Entry) -> Entry {
 
 // Adds a page that doesn't match a tree's guard.
 fn insert_beside(edit arena: Arena, tree: Entry, page: Entry) -> Entry {
-  bit = highest_difference(tree.prefix(), page.prefix())
+  bit = highest_difference(tree.start(), page.start())
   can_widen = tree.is_node()
     and bit == tree.top()
     and tree.width() < max_width
@@ -82,7 +100,7 @@ fn insert_beside(edit arena: Arena, tree: Entry, page: Entry) -> Entry {
 // unlike a rebuild it needn't wait for the node to cool down.
 fn widen_upward(edit arena: Arena, tree: Entry) -> Entry {
   cooldown = node.header(arena, tree).cooldown
-  wider = node.create(edit arena, tree.prefix(), tree.shift(), tree.width() + 1, cooldown)
+  wider = node.create(edit arena, tree.start(), tree.shift(), tree.width() + 1, cooldown)
   for slot in 0..tree.slot_count() {
     child = node.child(arena, tree, slot)
     if not child.is_empty() { node.adopt(edit arena, wider, child) }
@@ -99,7 +117,7 @@ fn split_guard(edit arena: Arena, tree: Entry, bit: Bit) -> Entry {
 
   // Rebuilding the new node would rebuild the old tree too, so it has to wait just as long.
   cooldown = if tree.is_node() { node.header(arena, tree).cooldown } else { 0 }
-  fork = node.create(edit arena, tree.prefix(), shift, bit + 1 - shift, cooldown)
+  fork = node.create(edit arena, tree.start(), shift, bit + 1 - shift, cooldown)
   node.adopt(edit arena, fork, tree)
   fork
 }
