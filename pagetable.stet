@@ -2,7 +2,7 @@
 
 pub module
 
-import ./tree/arena { Arena, cell_size }
+import ./tree/arena { Arena }
 import ./tree/entry { Entry, empty_entry }
 import ./tree/leaf
 import ./tree/rebuild
@@ -29,7 +29,7 @@ Refusal is Shown {
 pub type PageTable { arena: Arena, root: Entry, pub readonly page_count: Size }
 
 pub fn PageTable.new() -> PageTable {
-  PageTable { arena: Arena.new(), root: empty_entry, page_count: 0 }
+  PageTable { arena: Arena {}, root: empty_entry, page_count: 0 }
 }
 
 // Returns the physical address for a virtual one, or none if it faults.
@@ -78,7 +78,7 @@ pub fn PageTable.unmap(edit self, page: u64) -> u64? fails Refusal {
 pub fn PageTable.walk_length(self, address: u64) -> Int { tree.walk_length(@arena, @root, address) }
 
 // Returns the size of the arena, with its free blocks.
-pub fn PageTable.arena_bytes(self) -> Int { @arena.size() * cell_size }
+pub fn PageTable.arena_bytes(self) -> Int { @arena.bytes() }
 
 // Resizes the root if it's due, and keeps the arena within its bound. One repack does both.
 fn PageTable.tidy(edit self) {

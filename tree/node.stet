@@ -1,5 +1,5 @@
 // A node as it's laid out in the arena: a header, and then an entry in each slot.
-import ./arena { Arena, Cell }
+import ./arena { Arena }
 import ./entry { Bit, Entry, Width }
 
 pub data Header {
@@ -12,17 +12,13 @@ pub data Header {
 }
 
 pub fn header(arena: Arena, node: Entry) -> Header {
-  cell = arena.load(node.block())
-  Header {
-    occupied: Int(cell.low & 0xffff_ffff),
-    unguarded: Int(cell.low >> 32),
-    cooldown: Int(cell.high),
-  }
+  [low, high] = arena.nodes.load(node.block())
+  Header { occupied: Int(low & 0xffff_ffff), unguarded: Int(low >> 32), cooldown: Int(high) }
 }
 
 fn set_header(edit arena: Arena, node: Entry, counts: Header) {
   low = u64(counts.occupied) | u64(counts.unguarded) << 32
-  arena.store(node.block(), Cell { low, high: u64(counts.cooldown) })
+  arena.nodes.store(node.block(), [low, u64(counts.cooldown)])
 }
 
 // Counts a page that has come or gone beneath a node.
@@ -35,16 +31,16 @@ pub fn cool(edit arena: Arena, node: Entry) {
 
 // Returns a node with no children yet, whose prefix is taken from this address.
 pub fn create(edit arena: Arena, address: u64, shift: Bit, width: Width, cooldown: Int) -> Entry {
-  node = Entry.node(address, shift, width, arena.allocate(width))
+  node = Entry.node(address, shift, width, arena.nodes.allocate(width))
   set_header(edit arena, node, Header { occupied: 0, unguarded: 0, cooldown })
   node
 }
 
-pub fn release(edit arena: Arena, node: Entry) { arena.release(node.block(), node.width()) }
+pub fn release(edit arena: Arena, node: Entry) { arena.nodes.release(node.block(), node.width()) }
 
 pub fn child(arena: Arena, node: Entry, slot: Int) -> Entry {
-  cell = arena.load(node.block() + 1 + slot)
-  Entry { tag: cell.low, target: cell.high }
+  [tag, target] = arena.nodes.load(node.block() + 1 + slot)
+  Entry { tag, target }
 }
 
 // Stores an entry in a slot, and keeps the header's counts in step.
@@ -54,7 +50,7 @@ pub fn set_child(edit arena: Arena, node: Entry, slot: Int, after: Entry) {
   counts.occupied += Int(before.is_empty()) - Int(after.is_empty())
   counts.unguarded += Int(is_unguarded(after, node)) - Int(is_unguarded(before, node))
   set_header(edit arena, node, counts)
-  arena.store(node.block() + 1 + slot, Cell { low: after.tag, high: after.target })
+  arena.nodes.store(node.block() + 1 + slot, [after.tag, after.target])
 }
 
 fn is_unguarded(below: Entry, parent: Entry) -> Bool {

@@ -4,6 +4,7 @@ import ./arena { Arena }
 import ./entry { Entry, Width, empty_entry, highest_difference, max_width, offset_bits }
 import ./leaf
 import ./node { Header }
+import ./pool { Pool }
 
 // A rebuild takes time for every leaf beneath the node, and a few well-placed pages can make a
 // small node over a huge subtree look too full and too empty by turns. So a node that's built over
@@ -41,9 +42,7 @@ pub fn resize(edit arena: Arena, tree: Entry) -> Entry {
 pub fn repack(edit arena: Arena, root: Entry) -> Entry {
   var leaves = List<Entry>()
   dismantle(edit arena, root, edit leaves)
-  allowance = arena.allowance
-  arena = Arena.new()
-  arena.allowance = allowance
+  arena.nodes = Pool.new()
   if leaves.is_empty() { empty_entry } else { build(edit arena, leaves) }
 }
 

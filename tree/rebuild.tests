@@ -5,7 +5,7 @@ fn built(edit arena: Arena, page_numbers: [u64]) -> Entry {
 }
 
 fn root_slots(page_numbers: [u64]) -> Int {
-  var arena = Arena.new()
+  var arena = Arena {}
   built(edit arena, page_numbers).slot_count()
 }
 
@@ -51,18 +51,18 @@ test "each node is the widest that's half full, in under 5 cells a page" (
   numbers.sort()
   numbers.dedup()
 
-  var arena = Arena.new()
+  var arena = Arena {}
   root = built(edit arena, numbers)
   expect prefixes_below(arena, root) == numbers.map(number => number * 4096)
-  expect audit.check(arena, root).cells == arena.size()
-  expect arena.size() < 5 * numbers.size
+  expect audit.check(arena, root).cells * 16 == arena.bytes()
+  expect arena.bytes() < 16 * 5 * numbers.size
   expect_widest(arena, root)
 }
 
 test "pages in pairs, the worst case, come close to 5 cells a page" {
-  var arena = Arena.new()
+  var arena = Arena {}
   _ = built(edit arena, List.filled_by(64, n => spread_out(n)))
-  expect arena.size() == 5 * 63
+  expect arena.bytes() == 16 * 5 * 63
 }
 
 // Puts each bit of a number four places from the next.
