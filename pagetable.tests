@@ -76,8 +76,18 @@ test "the arena shrinks as pages leave, however its free blocks are scattered" {
   expect pages.arena_bytes() == 0
 }
 
-fn mapping(page_numbers: [u64]) -> PageTable {
+// A table that's out of allowance makes no lists, and its nodes have to follow the same rules.
+type Allowance = usual | used_up
+
+fn Allowance.table(self) -> PageTable {
   var pages = PageTable.new()
+  if self == :used_up { pages.arena.allowance = -(1 << 40) }
+  pages
+}
+
+// Maps every page to frame 0, so there are no runs. It tries both allowances.
+fn mapping(page_numbers: [u64]) -> PageTable {
+  var pages = each(Allowance.all).table()
   for number in page_numbers { pages.map(number * 4096, 0) }
   pages
 }
@@ -86,9 +96,9 @@ fn numbers_below(count: Int) -> List<u64> { List.filled_by(count, n => u64(n)) }
 
 test "a node widens with the page that would leave the wider one half full" {
   var pages = mapping([0, 4, 6])
-  expect pages.root.slot_count() == 4
+  expect audit.slots(pages.root) == 4
   pages.map(1 * 4096, 0)
-  expect pages.root.slot_count() == 8
+  expect audit.slots(pages.root) == 8
 }
 
 test "a child with an empty half doesn't pass for two" {
@@ -96,15 +106,15 @@ test "a child with an empty half doesn't pass for two" {
   var pages = mapping([0, 3, 1, 8])
   _ = pages.unmap(3 * 4096)
   pages.map(12 * 4096, 0)
-  expect pages.root.slot_count() == 4
+  expect audit.slots(pages.root) == 4
 }
 
 test "a node narrows when it's down to a quarter full" {
   var pages = mapping(numbers_below(64))
   for number in reverse 17..64 { _ = pages.unmap(u64(number) * 4096) }
-  expect pages.root.slot_count() == 64
+  expect audit.slots(pages.root) == 64
   _ = pages.unmap(16 * 4096)
-  expect pages.root.slot_count() == 16
+  expect audit.slots(pages.root) == 16
 }
 
 type Order = rising | falling | shuffled
@@ -122,7 +132,7 @@ fn Order.arrange(self, take numbers: List<u64>) -> List<u64> {
 
 test "a dense region becomes one node, in whatever order it's mapped" {
   pages = mapping(each(Order.all).arrange(numbers_below(4096)))
-  expect pages.root.slot_count() == 4096
+  expect audit.slots(pages.root) == 4096
   for number in numbers_below(4096) { expect pages.walk_length(number * 4096) == 1 }
 }
 
@@ -143,6 +153,28 @@ test "adjacent pages with adjacent frames need no node, wherever they start" {
   expect pages.translate(777 * 4096 - 1) is none and pages.translate(5777 * 4096) is none
 }
 
+test "a hole turns a run into a list, and the rest of its pages keep their frames" {
+  var pages = mapping_in_step(numbers_below(1000))
+  expect pages.unmap(500 * 4096) == 500 * 4096
+  expect audit.slots(pages.root) == 1024 and pages.translate(500 * 4096) is none
+  for number in numbers_below(1000) {
+    if number != 500 { expect pages.translate(number * 4096) == number * 4096 }
+  }
+}
+
+test "adjacent pages with other frames make one list, wherever they start" {
+  numbers = each(Order.rising, Order.falling).arrange(numbers_below(1000).map(n => n + 777))
+  var pages = PageTable.new()
+  for number in numbers { pages.map(number * 4096, number * 8192) }
+  expect pages.root.is_list() and audit.slots(pages.root) == 1024
+  for number in numbers {
+    expect pages.translate(number * 4096 + 5) == number * 8192 + 5
+  }
+
+  // These share their slots with mapped pages.
+  expect pages.translate((777 + 1024) * 4096) is none and pages.translate(752 * 4096) is none
+}
+
 test "a run doesn't go on past the end of either address space" {
   var pages = PageTable.new()
   pages.map(0x1000, last_page)
@@ -154,8 +186,8 @@ test "a run doesn't go on past the end of either address space" {
 }
 
 test "a region that grows past its node widens it only if that's half full" {
-  expect mapping(numbers_below(63) + [64]).root.slot_count() == 128
-  expect mapping(numbers_below(62) + [64]).root.slot_count() < 128
+  expect audit.slots(mapping(numbers_below(63) + [64]).root) == 128
+  expect audit.slots(mapping(numbers_below(62) + [64]).root) < 128
 }
 
 test "pages at every power of two don't give a dense region a level for each" {
@@ -170,11 +202,11 @@ test "pages at every power of two don't give a dense region a level for each" {
 test "each neighborhood gets its own width" {
   far: u64 = 1 << 40
   var pages = mapping(numbers_below(256) + [far, far + 2])
-  expect node.child(pages.arena, pages.root, 0).slot_count() == 256
-  expect node.child(pages.arena, pages.root, 2).slot_count() == 4
+  expect audit.slots(node.child(pages.arena, pages.root, 0)) == 256
+  expect audit.slots(node.child(pages.arena, pages.root, 2)) == 4
 
   for number in 8..256 { _ = pages.unmap(u64(number) * 4096) }
-  expect node.child(pages.arena, pages.root, 0).slot_count() == 8
+  expect audit.slots(node.child(pages.arena, pages.root, 0)) == 8
 }
 
 test "scattered pages are found in under two steps on average" {
@@ -353,9 +385,14 @@ test "stretches of adjacent pages agree with the model" (seed: u64, frames: Fram
   twins.compare_near_misses()
 }
 
-test "every node that a call makes or resizes is at least half full" (seed: u64) {
-  var rng = random.new(seed), pages = PageTable.new(), before = Map<u64, audit.Fill>()
-  stride_bit = rng.between(12, 56)
+// A list may have moved or been stretched, and still be the same one.
+fn is_same_list(earlier: Entry, later: Entry) -> Bool {
+  earlier.list_slots() == later.list_slots() and later.offset_of(earlier.start()) is not none
+}
+
+test "every node or list that a call makes or resizes is at least half full" (seed: u64) {
+  var rng = random.new(seed), pages = each(Allowance.all).table(), before = audit.Totals {}
+  stride_bit = each(12, rng.between(12, 56))
   for map_chance in [0.9, 0.1] {
     for _ in 0..150 {
       page = u64(rng.below(1 << rng.between(1, 8))) << stride_bit
@@ -365,8 +402,13 @@ test "every node that a call makes or resizes is at least half full" (seed: u64)
         pages.map(page, 0)
       }
 
-      after = audit.check(pages.arena, pages.root).nodes
-      for tag, fill in after { expect before.has(tag) or 2 * fill.occupied >= fill.slots }
+      after = audit.check(pages.arena, pages.root)
+      for tag, fill in after.nodes { expect before.nodes.has(tag) or fill.is_half_full() }
+      for (list, fill) in after.lists {
+        expect fill.is_half_full()
+          or before.lists.any(((earlier, _)) => is_same_list(earlier, list))
+      }
+
       before = after
     }
   }

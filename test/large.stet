@@ -7,7 +7,11 @@ const page_count = 1_000_000
 
 fn main() {
   for layout in Layout.all { fill_and_drain(layout) }
-  tease_a_dense_region()
+  for frame_stride in [1, 2] {
+    tease_a_dense_region(frame_stride, [2 << 20, 3 << 20, 5 << 19])
+    tease_a_dense_region(frame_stride, [1 << 20, 3 << 20])
+    tease_a_dense_region(frame_stride, [2 << 20])
+  }
 }
 
 table longest_walk(layout: Layout) -> Int {
@@ -38,16 +42,16 @@ fn fill_and_drain(layout: Layout) {
   }
 }
 
-// If each round rebuilt the region, this would take hours, and not a second.
-fn tease_a_dense_region() {
-  region: u64 = (1 << 20) * page_size
-  strays = [2 * region, 3 * region, 2 * region + region / 2]
+// If each round rebuilt the region, this would take hours, and not a second. A stride of 1 makes
+// the region a run, and any other makes it a list.
+fn tease_a_dense_region(frame_stride: Int, stray_numbers: [Int]) {
+  strays = stray_numbers.map(n => frame(n))
   var pages = PageTable.new()
-  for n in 0..1 << 20 { pages.map(frame(n), frame(n)) }
+  for n in 0..1 << 20 { pages.map(frame(n), frame(n * frame_stride)) }
 
   start = Clock.monotonic()
   for _ in 0..200_000 {
-    for page in strays { pages.map(page, 0) }
+    for page in strays { pages.map(page, page) }
     for page in strays { _ = pages.unmap(page) }
     check_space(pages)
     if Clock.monotonic() - start > 120s { panic("the table is spending its time resizing") }

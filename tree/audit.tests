@@ -1,12 +1,25 @@
 // Checks a whole tree from scratch, trusting none of the counts in its headers.
 import ./arena { Arena }
 import ./entry { Entry }
+import ./frames
 import ./node
 
 pub data Fill { occupied: Int, slots: Int }
 
+pub fn Fill.is_half_full(self) -> Bool { 2 * @occupied >= @slots }
+
 // The key of `nodes` is a node's tag, which stays the same when it moves but not when it's resized.
-pub data Totals { pages: Int = 0, cells: Int = 0, nodes: Map<u64, Fill> = Map() }
+pub data Totals {
+  pages: Int = 0,
+  cells: Int = 0,
+  nodes: Map<u64, Fill> = Map(),
+  lists: List<(Entry, Fill)> = [],
+}
+
+// Returns the number of slots in a node or a list.
+pub fn slots(tree: Entry) -> Int {
+  if tree.is_node() { tree.slot_count() } else if tree.is_list() { tree.list_slots() } else { 0 }
+}
 
 // Expects every rule on a tree's structure, and returns what it holds.
 pub fn check(arena: Arena, root: Entry) -> Totals {
@@ -18,7 +31,7 @@ pub fn check(arena: Arena, root: Entry) -> Totals {
 fn check_entry(arena: Arena, tree: Entry, edit totals: Totals) {
   if tree.is_empty() { return }
   if not tree.is_node() {
-    totals.pages += tree.span()
+    if tree.is_list() { check_list(arena, tree, edit totals) } else { totals.pages += tree.span() }
     return
   }
 
@@ -43,4 +56,19 @@ fn check_entry(arena: Arena, tree: Entry, edit totals: Totals) {
 
   totals.nodes[tree.tag] = Fill { occupied, slots: tree.slot_count() }
   totals.cells += 1 + tree.slot_count()
+}
+
+fn check_list(arena: Arena, list: Entry, edit totals: Totals) {
+  var occupied = 0
+  for n in 0..list.list_slots() {
+    if frames.get(arena, list, list.start() +% u64(n) * 4096) is not none {
+      expect n < list.span()
+      occupied += 1
+    }
+  }
+
+  expect list.span() <= list.list_slots() < 4 * occupied
+  expect frames.count(arena, list) == occupied
+  totals.pages += occupied
+  totals.lists.push((list, Fill { occupied, slots: list.list_slots() }))
 }

@@ -10,8 +10,10 @@
 // the end of its prefix: the bits that no node above it has looked at. Storing the whole prefix,
 // and not just the guard, takes no more room, and lets an entry move between nodes unchanged.
 //
-// A leaf is a run of adjacent pages with adjacent frames. It stores its first address and its size,
-// so its prefix is the bits that all of its pages share, and it needn't start at a round address.
+// A leaf spans adjacent pages. It stores its first address and how many there are, so its prefix is
+// the bits that they all share, and it needn't start at a round address. There are two kinds. In a
+// run, every page is mapped and the frames are adjacent too, so the entry says it all. A list has a
+// block in the arena, with a slot for each page's frame, and may have holes.
 
 pub const offset_bits = 12
 pub const page_size: u64 = 1 << offset_bits
@@ -34,11 +36,13 @@ pub type Span = Int where 0 <= it <= max_span
 //             63..12       11   10..6   5..0            63..52          51..0
 //     node    prefix        1   width   shift           0               its block in the arena
 //     run     first page    0   0, top of the span      rest of span    first frame
+//     list    first page    0   1, top of the span      rest of span    its block, and its width
 //
 // An empty entry is a run of no pages.
 pub data Entry { tag: u64, target: u64 }
 
 const node_flag: u64 = 1 << 11
+const list_flag: u64 = 1 << 10
 
 pub const empty_entry = Entry { tag: 0, target: 0 }
 
@@ -49,6 +53,11 @@ pub fn Entry.run(start: u64, span: Span, frame: u64) -> Entry {
     tag: start & ~offset_mask | u64(span) >> 12,
     target: (u64(span) & 0xfff) << 52 | frame >> offset_bits,
   }
+}
+
+pub fn Entry.list(start: u64, span: Span, width: Width, block: Size) -> Entry {
+  run = Entry.run(start, span, (u64(block) << 5 | u64(width)) << offset_bits)
+  Entry { tag: run.tag | list_flag, target: run.target }
 }
 
 // Returns the entry for a node whose prefix is taken from this address.
@@ -86,7 +95,15 @@ pub fn Entry.block(self) -> Size { Size(@target) }
 // These are for leaves.
 pub fn Entry.span(self) -> Span { Int((@tag <<% 12 | @target >> 52) & max_span) }
 pub fn Entry.last_page(self) -> u64 { @start() + u64(@span() - 1) * page_size }
+pub fn Entry.is_list(self) -> Bool { @tag & list_flag != 0 }
+
+// This is for runs.
 pub fn Entry.first_frame(self) -> u64 { @target <<% offset_bits }
+
+// These are for lists.
+pub fn Entry.list_width(self) -> Width { Int(@target & 31) }
+pub fn Entry.list_slots(self) -> Int { 1 << @list_width() }
+pub fn Entry.list_block(self) -> Size { Int(@target <<% 12 >> 17) }
 
 // Returns the slot that a node has for an address, or none if the address doesn't match its guard.
 pub fn Entry.slot_for(self, address: u64) -> Int? {

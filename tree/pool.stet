@@ -9,12 +9,16 @@ const end_of_list = u64.max_value()
 pub type Pool<words> {
   cells: List<[u64; words]> = [],
   first_free: [u64; max_width + 1] = [end_of_list; max_width + 1],
+  free_cells: Int = 0,
 }
 
 pub fn Pool.new() -> Pool<words> { Pool {} }
 
 // Returns the size of all the cells, whether they're in use or free.
 pub fn Pool.bytes(self) -> Int { @cells.size * words * 8 }
+
+// Whether more than a third of the cells are free.
+pub fn Pool.is_wasteful(self) -> Bool { 3 * @free_cells > @cells.size }
 
 pub fn Pool.load(self, at: Int) -> [u64; words] { @cells[at] }
 pub fn Pool.store(edit self, at: Int, cell: [u64; words]) { @cells[at] = cell }
@@ -31,6 +35,7 @@ pub fn Pool.allocate(edit self, width: Width) -> Size {
 
   block = Size(@first_free[width])
   @first_free[width] = @cells[block][0]
+  @free_cells -= size
   @cells[block..block + size].fill(zero)
   block
 }
@@ -38,4 +43,12 @@ pub fn Pool.allocate(edit self, width: Width) -> Size {
 pub fn Pool.release(edit self, block: Size, width: Width) {
   @cells[block][0] = @first_free[width]
   @first_free[width] = u64(block)
+  @free_cells += 1 + (1 << width)
+}
+
+// Returns the first cell of a new block that's a copy of one in another pool.
+pub fn Pool.copy_in(edit self, from: Pool<words>, block: Size, width: Width) -> Size {
+  copied = @cells.size
+  @cells.extend(from.cells[block..block + 1 + (1 << width)])
+  copied
 }

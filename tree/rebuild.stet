@@ -2,6 +2,7 @@
 // change by many bits in one pass, and counts exactly how full the new one will be.
 import ./arena { Arena }
 import ./entry { Entry, Width, empty_entry, highest_difference, max_width, offset_bits }
+import ./frames
 import ./leaf
 import ./node { Header }
 import ./pool { Pool }
@@ -37,13 +38,39 @@ pub fn resize(edit arena: Arena, tree: Entry) -> Entry {
   build(edit arena, leaves)
 }
 
-// Rebuilds a whole tree in a new arena, which leaves no free blocks. The old arena is dropped
-// first.
+// Rebuilds a whole tree in a new pool of nodes, which leaves none free. The old pool is dropped
+// first. Lists are slow to move, so they only get a new pool if a third of theirs is free.
 pub fn repack(edit arena: Arena, root: Entry) -> Entry {
   var leaves = List<Entry>()
   dismantle(edit arena, root, edit leaves)
   arena.nodes = Pool.new()
-  if leaves.is_empty() { empty_entry } else { build(edit arena, leaves) }
+  tree = if leaves.is_empty() { empty_entry } else { build(edit arena, leaves) }
+  if not arena.lists.is_wasteful() { return tree }
+
+  old_lists = replace(edit arena.lists, Pool.new())
+  move_lists(edit arena, old_lists, tree)
+}
+
+// allow(may-not-terminate): each level uses up at least one of a page number's 52 bits.
+fn move_lists(edit arena: Arena, from: Pool<1>, tree: Entry) -> Entry {
+  if not tree.is_node() {
+    return if tree.is_list() { frames.move_in(edit arena, from, tree) } else { tree }
+  }
+
+  for slot in 0..tree.slot_count() {
+    moved = move_lists(edit arena, from, node.child(arena, tree, slot))
+    node.set_child(edit arena, tree, slot, moved)
+  }
+
+  tree
+}
+
+// Narrows a list that's down to a quarter, by building its pages into whatever suits them now.
+pub fn resize_list(edit arena: Arena, list: Entry) -> Entry {
+  if 4 * frames.count(arena, list) > list.list_slots() { return list }
+  var pages = List<Entry>()
+  leaf.split(edit arena, list, edit pages)
+  build(edit arena, pages)
 }
 
 // Releases a tree's nodes, and lists its leaves in order of address.
@@ -75,7 +102,8 @@ pub fn build(edit arena: Arena, leaves: [Entry]) -> Entry {
   width = widest_half_full(leaves, top)
   shift = top - width
   if leaves.any(each_leaf => each_leaf.top() > shift) {
-    return build(edit arena, split_above(leaves, shift))
+    pieces = split_above(edit arena, leaves, shift)
+    return build(edit arena, pieces)
   }
 
   tree = node.create(edit arena, leaves[0].start(), shift, width, leaves.size / leaves_per_change)
@@ -93,10 +121,14 @@ pub fn build(edit arena: Arena, leaves: [Entry]) -> Entry {
 }
 
 // Splits each leaf that wouldn't fit in one slot. Its pages can merge again beneath their slots.
-fn split_above(leaves: [Entry], shift: Int) -> List<Entry> {
+fn split_above(edit arena: Arena, leaves: [Entry], shift: Int) -> List<Entry> {
   var pieces = List<Entry>()
   for whole in leaves {
-    if whole.top() > shift { leaf.split(whole, edit pieces) } else { pieces.push(whole) }
+    if whole.top() > shift {
+      leaf.split(edit arena, whole, edit pieces)
+    } else {
+      pieces.push(whole)
+    }
   }
 
   pieces

@@ -2,6 +2,7 @@
 // leaves it to the caller to resize that one.
 import ./arena { Arena }
 import ./entry { Bit, Entry, highest_difference, max_width }
+import ./frames
 import ./leaf
 import ./node
 import ./rebuild
@@ -13,13 +14,15 @@ pub fn walk(arena: Arena, root: Entry, address: u64) -> Entry? {
   at
 }
 
+// A list counts as a node, since a slot is read from it.
 // allow(may-not-terminate): each level uses up at least one of a page number's 52 bits.
 pub fn walk_length(arena: Arena, tree: Entry, address: u64) -> Int {
-  if tree.is_node() and tree.slot_for(address) is some(slot) {
-    1 + walk_length(arena, node.child(arena, tree, slot), address)
-  } else {
-    0
+  if not tree.is_node() {
+    return Int(tree.is_list() and tree.offset_of(address) is not none)
   }
+
+  slot = tree.slot_for(address) else return 0
+  1 + walk_length(arena, node.child(arena, tree, slot), address)
 }
 
 // Adds a page that isn't in the tree yet.
@@ -46,15 +49,28 @@ pub fn remove(edit arena: Arena, tree: Entry, page: u64) -> Entry {
 }
 
 fn insert_at_leaf(edit arena: Arena, tree: Entry, page: Entry) -> Entry {
-  if leaf.with_page(tree, page) is some(longer) { return longer }
-  if highest_difference(tree.start(), page.start()) >= tree.top() {
-    return insert_beside(edit arena, tree, page)
+  if leaf.stretched(tree, page) is some(longer) {
+    if longer.is_list() {
+      frames.put(edit arena, longer, page.start(), page.first_frame())
+    }
+
+    return longer
   }
 
-  rebuild.build(edit arena, if page.start() < tree.start() { [page, tree] } else { [tree, page] })
+  both = if page.start() < tree.start() { [page, tree] } else { [tree, page] }
+  if highest_difference(tree.start(), page.start()) < tree.top() {
+    return rebuild.build(edit arena, both)
+  }
+
+  leaf.merge(edit arena, both) else insert_beside(edit arena, tree, page)
 }
 
 fn remove_at_leaf(edit arena: Arena, tree: Entry, page: u64) -> Entry {
+  if tree.is_list() {
+    frames.clear(edit arena, tree, page)
+    return rebuild.resize_list(edit arena, tree)
+  }
+
   (before, after) = leaf.around(tree, page)
   if before.is_empty() { return after }
   if after.is_empty() { return before }

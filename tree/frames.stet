@@ -1,0 +1,53 @@
+// A list of frames as it's laid out in the arena: a count of its pages, and then one word a slot.
+//
+// The low bits of a page's number are its slot. So the slots form a ring, and the list's span can
+// grow at either end without moving anything.
+import ./arena { Arena }
+import ./entry { Entry, Span, Width, offset_bits }
+import ./pool { Pool }
+
+// A slot is 0, or a frame with this bit set.
+const present: u64 = 1
+
+// Returns a list with no pages yet.
+pub fn create(edit arena: Arena, start: u64, span: Span, width: Width) -> Entry {
+  Entry.list(start, span, width, arena.lists.allocate(width))
+}
+
+pub fn release(edit arena: Arena, list: Entry) {
+  arena.lists.release(list.list_block(), list.list_width())
+}
+
+// Returns a copy of a list that's in another pool.
+pub fn move_in(edit arena: Arena, from: Pool<1>, list: Entry) -> Entry {
+  block = arena.lists.copy_in(from, list.list_block(), list.list_width())
+  Entry.list(list.start(), list.span(), list.list_width(), block)
+}
+
+pub fn count(arena: Arena, list: Entry) -> Int { Int(arena.lists.load(list.list_block())[0]) }
+
+// Returns the frame for an address that's within a list's span, or none at a hole.
+pub fn get(arena: Arena, list: Entry, address: u64) -> u64? {
+  [word] = arena.lists.load(place(list, address))
+  if word == 0 { none } else { word - present }
+}
+
+// Fills a hole.
+pub fn put(edit arena: Arena, list: Entry, page: u64, frame: u64) {
+  arena.lists.store(place(list, page), [frame | present])
+  add_to_count(edit arena, list, 1)
+}
+
+// Leaves a hole.
+pub fn clear(edit arena: Arena, list: Entry, page: u64) {
+  arena.lists.store(place(list, page), [0])
+  add_to_count(edit arena, list, -1)
+}
+
+fn add_to_count(edit arena: Arena, list: Entry, change: Int) {
+  arena.lists.store(list.list_block(), [u64(count(arena, list) + change)])
+}
+
+fn place(list: Entry, address: u64) -> Int {
+  list.list_block() + 1 + (Int(address >> offset_bits) & (list.list_slots() - 1))
+}
