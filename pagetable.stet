@@ -33,7 +33,7 @@ pub fn PageTable.new() -> PageTable {
 }
 
 // Returns the physical address for a virtual one, or none if it faults.
-pub fn PageTable.translate(self, address: u64) -> u64? {
+pub inline fn PageTable.translate(self, address: u64) -> u64? {
   claim never allocates
 
   leaf.translate(@arena, try tree.walk(@arena, @root, address), address)

@@ -387,7 +387,7 @@ test "stretches of adjacent pages agree with the model" (seed: u64, frames: Fram
 
 // A list may have moved or been stretched, and still be the same one.
 fn is_same_list(earlier: Entry, later: Entry) -> Bool {
-  earlier.list_slots() == later.list_slots() and later.offset_of(earlier.start()) is not none
+  earlier.slot_count() == later.slot_count() and later.offset_of(earlier.start()) is not none
 }
 
 test "every node or list that a call makes or resizes is at least half full" (seed: u64) {

@@ -18,7 +18,7 @@ pub data Totals {
 
 // Returns the number of slots in a node or a list.
 pub fn slots(tree: Entry) -> Int {
-  if tree.is_node() { tree.slot_count() } else if tree.is_list() { tree.list_slots() } else { 0 }
+  if tree.is_node() or tree.is_list() { tree.slot_count() } else { 0 }
 }
 
 // Expects every rule on a tree's structure, and returns what it holds.
@@ -60,15 +60,15 @@ fn check_entry(arena: Arena, tree: Entry, edit totals: Totals) {
 
 fn check_list(arena: Arena, list: Entry, edit totals: Totals) {
   var occupied = 0
-  for n in 0..list.list_slots() {
+  for n in 0..list.slot_count() {
     if frames.get(arena, list, list.start() +% u64(n) * 4096) is not none {
       expect n < list.span()
       occupied += 1
     }
   }
 
-  expect list.span() <= list.list_slots() < 4 * occupied
+  expect list.span() <= list.slot_count() < 4 * occupied
   expect frames.count(arena, list) == occupied
   totals.pages += occupied
-  totals.lists.push((list, Fill { occupied, slots: list.list_slots() }))
+  totals.lists.push((list, Fill { occupied, slots: list.slot_count() }))
 }

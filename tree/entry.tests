@@ -11,6 +11,17 @@ test "a node may reach the top of the address space" {
   expect Entry.node(0, 33, max_width, 0).slot_for(u64.max_value()) == (1 << 31) - 1
 }
 
+test "a step without a branch goes where the plain one does" (address: u64) {
+  node = Entry.node(address, each(12, 20, 33), each(1, 2, max_width), each(0, (1 << 46) - 1))
+  stray = address ^ (1 << each(0..64))
+  expect node.step_from(-1, stray) == (node.slot_for(stray).map(slot => node.cell_of(slot)) else -1)
+}
+
+test "a step stays at a leaf or an empty entry" (address: u64, span: Span, frame: u64) {
+  leaves = [empty_entry, Entry.run(address, span, frame), Entry.list(address, span, 22, 9)]
+  for leaf in leaves { expect leaf.step_from(-1, address) == -1 }
+}
+
 test "a page keeps the offset, and faults on every other bit" {
   page = Entry.page(0x7000, 0xa000)
   bit = each(0..64)

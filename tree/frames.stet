@@ -14,17 +14,15 @@ pub fn create(edit arena: Arena, start: u64, span: Span, width: Width) -> Entry 
   Entry.list(start, span, width, arena.lists.allocate(width))
 }
 
-pub fn release(edit arena: Arena, list: Entry) {
-  arena.lists.release(list.list_block(), list.list_width())
-}
+pub fn release(edit arena: Arena, list: Entry) { arena.lists.release(list.block(), list.width()) }
 
 // Returns a copy of a list that's in another pool.
 pub fn move_in(edit arena: Arena, from: Pool<1>, list: Entry) -> Entry {
-  block = arena.lists.copy_in(from, list.list_block(), list.list_width())
-  Entry.list(list.start(), list.span(), list.list_width(), block)
+  block = arena.lists.copy_in(from, list.block(), list.width())
+  Entry.list(list.start(), list.span(), list.width(), block)
 }
 
-pub fn count(arena: Arena, list: Entry) -> Int { Int(arena.lists.load(list.list_block())[0]) }
+pub fn count(arena: Arena, list: Entry) -> Int { Int(arena.lists.load(list.block())[0]) }
 
 // Returns the frame for an address that's within a list's span, or none at a hole.
 pub fn get(arena: Arena, list: Entry, address: u64) -> u64? {
@@ -45,9 +43,7 @@ pub fn clear(edit arena: Arena, list: Entry, page: u64) {
 }
 
 fn add_to_count(edit arena: Arena, list: Entry, change: Int) {
-  arena.lists.store(list.list_block(), [u64(count(arena, list) + change)])
+  arena.lists.store(list.block(), [u64(count(arena, list) + change)])
 }
 
-fn place(list: Entry, address: u64) -> Int {
-  list.list_block() + 1 + (Int(address >> offset_bits) & (list.list_slots() - 1))
-}
+fn place(list: Entry, address: u64) -> Int { list.cell_of(list.low_bits(address >> offset_bits)) }

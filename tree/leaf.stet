@@ -32,8 +32,8 @@ pub fn stretched(leaf: Entry, page: Entry) -> Entry? {
   if leaf.is_list() {
     start = min(leaf.start(), page.start())
     span = span_of(start, max(leaf.last_page(), page.start()))
-    if span > min(leaf.list_slots(), max_span) { return none }
-    return Entry.list(start, span, leaf.list_width(), leaf.list_block())
+    if span > min(leaf.slot_count(), max_span) { return none }
+    return Entry.list(start, span, leaf.width(), leaf.block())
   }
 
   if leaf.span() == max_span { return none }

@@ -38,10 +38,12 @@ pub fn create(edit arena: Arena, address: u64, shift: Bit, width: Width, cooldow
 
 pub fn release(edit arena: Arena, node: Entry) { arena.nodes.release(node.block(), node.width()) }
 
-pub fn child(arena: Arena, node: Entry, slot: Int) -> Entry {
-  [tag, target] = arena.nodes.load(node.block() + 1 + slot)
+pub fn entry_in(arena: Arena, cell: Int) -> Entry {
+  [tag, target] = arena.nodes.load(cell)
   Entry { tag, target }
 }
+
+pub fn child(arena: Arena, node: Entry, slot: Int) -> Entry { entry_in(arena, node.cell_of(slot)) }
 
 // Stores an entry in a slot, and keeps the header's counts in step.
 pub fn set_child(edit arena: Arena, node: Entry, slot: Int, after: Entry) {
@@ -50,7 +52,7 @@ pub fn set_child(edit arena: Arena, node: Entry, slot: Int, after: Entry) {
   counts.occupied += Int(before.is_empty()) - Int(after.is_empty())
   counts.unguarded += Int(is_unguarded(after, node)) - Int(is_unguarded(before, node))
   set_header(edit arena, node, counts)
-  arena.nodes.store(node.block() + 1 + slot, [after.tag, after.target])
+  arena.nodes.store(node.cell_of(slot), [after.tag, after.target])
 }
 
 fn is_unguarded(below: Entry, parent: Entry) -> Bool {

@@ -67,7 +67,7 @@ fn move_lists(edit arena: Arena, from: Pool<1>, tree: Entry) -> Entry {
 
 // Narrows a list that's down to a quarter, by building its pages into whatever suits them now.
 pub fn resize_list(edit arena: Arena, list: Entry) -> Entry {
-  if 4 * frames.count(arena, list) > list.list_slots() { return list }
+  if 4 * frames.count(arena, list) > list.slot_count() { return list }
   var pages = List<Entry>()
   leaf.split(edit arena, list, edit pages)
   build(edit arena, pages)

@@ -8,8 +8,15 @@ import ./node
 import ./rebuild
 
 // Returns the leaf or the empty entry where an address's walk ends, or none if a guard stops it.
-pub fn walk(arena: Arena, root: Entry, address: u64) -> Entry? {
-  var at = root
+pub inline fn walk(arena: Arena, root: Entry, address: u64) -> Entry? {
+  if not root.is_node() { return root }
+  var cell = root.cell_of(try root.slot_for(address))
+
+  // In a sparse table, about half of the walks go on from here, and few go any further. The
+  // processor can't guess which half, and a wrong guess would cost it a whole trip to memory.
+  cell = node.entry_in(arena, cell).step_from(cell, address)
+
+  var at = node.entry_in(arena, cell)
   while at.is_node() { at = node.child(arena, at, try at.slot_for(address)) }
   at
 }
