@@ -403,7 +403,7 @@ test "every node or list that a call makes or resizes is at least half full" (se
       }
 
       after = audit.check(pages.arena, pages.root)
-      for tag, fill in after.nodes { expect before.nodes.has(tag) or fill.is_half_full() }
+      for key, fill in after.nodes { expect before.nodes.has(key) or fill.is_half_full() }
       for (list, fill) in after.lists {
         expect fill.is_half_full()
           or before.lists.any(((earlier, _)) => is_same_list(earlier, list))

@@ -8,11 +8,11 @@ pub data Fill { occupied: Int, slots: Int }
 
 pub fn Fill.is_half_full(self) -> Bool { 2 * @occupied >= @slots }
 
-// The key of `nodes` is a node's tag, which stays the same when it moves but not when it's resized.
+// The key of `nodes` is a node's start, shift and width, which stay the same when it moves.
 pub data Totals {
   pages: Int = 0,
   cells: Int = 0,
-  nodes: Map<u64, Fill> = Map(),
+  nodes: Map<(u64, Int, Int), Fill> = Map(),
   lists: List<(Entry, Fill)> = [],
 }
 
@@ -54,7 +54,11 @@ fn check_entry(arena: Arena, tree: Entry, edit totals: Totals) {
     expect occupied + unguarded < tree.slot_count() or tree.shift() == 12
   }
 
-  totals.nodes[tree.tag] = Fill { occupied, slots: tree.slot_count() }
+  totals.nodes[(tree.start(), tree.shift(), tree.width())] = Fill {
+    occupied,
+    slots: tree.slot_count(),
+  }
+
   totals.cells += 1 + tree.slot_count()
 }
 

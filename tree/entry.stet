@@ -108,6 +108,13 @@ pub fn Entry.span(self) -> Span { Int((@tag <<% 12 | @target >> 52) & max_span) 
 pub fn Entry.last_page(self) -> u64 { @start() + u64(@span() - 1) * page_size }
 pub fn Entry.is_list(self) -> Bool { @tag & list_flag != 0 }
 
+pub fn Entry.with_span(self, span: Span) -> Entry {
+  Entry {
+    tag: @tag & ~0x3ff | u64(span) >> 12,
+    target: (u64(span) & 0xfff) << 52 | @target <<% 12 >> 12,
+  }
+}
+
 // This is for runs.
 pub fn Entry.first_frame(self) -> u64 { @target <<% offset_bits }
 

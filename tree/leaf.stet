@@ -26,26 +26,33 @@ pub fn translate(arena: Arena, leaf: Entry, address: u64) -> u64? {
   (try frames.get(arena, leaf, address)) | (offset % page_size)
 }
 
-// Returns a leaf's entry with its span stretched over one more page, or none if there's no room for
-// that. A list then still needs the page's frame.
-pub fn stretched(leaf: Entry, page: Entry) -> Entry? {
+// Adds a page that comes right after a leaf's last, if there's room. Returns the leaf's new entry.
+pub inline fn append(edit arena: Arena, leaf: Entry, page: u64, frame: u64) -> Entry? {
+  span = leaf.span()
+  if span == 0 or span == max_span or number(page) - number(leaf.start()) != span { return none }
   if leaf.is_list() {
-    start = min(leaf.start(), page.start())
-    span = span_of(start, max(leaf.last_page(), page.start()))
-    if span > min(leaf.slot_count(), max_span) { return none }
-    return Entry.list(start, span, leaf.width(), leaf.block())
+    if span == leaf.slot_count() { return none }
+    frames.put(edit arena, leaf, page, frame)
+  } else if number(frame) - number(leaf.first_frame()) != span {
+    return none
   }
 
-  if leaf.span() == max_span { return none }
-  if continues(leaf, page) {
-    return Entry.run(leaf.start(), leaf.span() + 1, leaf.first_frame())
+  leaf.with_span(span + 1)
+}
+
+// Adds a page to a leaf wherever there's room for it, and returns the leaf's new entry.
+pub fn add(edit arena: Arena, leaf: Entry, page: Entry) -> Entry? {
+  if append(edit arena, leaf, page.start(), page.first_frame()) is some(longer) { return longer }
+  start = min(leaf.start(), page.start())
+  span = span_of(start, max(leaf.last_page(), page.start()))
+  if span > max_span { return none }
+  if not leaf.is_list() {
+    return if continues(page, leaf) { Entry.run(start, span, page.first_frame()) } else { none }
   }
 
-  if continues(page, leaf) {
-    return Entry.run(page.start(), leaf.span() + 1, page.first_frame())
-  }
-
-  none
+  if span > leaf.slot_count() { return none }
+  frames.put(edit arena, leaf, page.start(), page.first_frame())
+  Entry.list(start, span, leaf.width(), leaf.block())
 }
 
 // Whether both the pages and the frames of one run come right after another's.
@@ -56,6 +63,14 @@ fn continues(lower: Entry, upper: Entry) -> Bool {
 
 fn number(address: u64) -> Int { Int(address >> offset_bits) }
 fn span_of(first_page: u64, last_page: u64) -> Int { number(last_page) - number(first_page) + 1 }
+
+// Returns a run without one of its pages, if that's at one end and isn't the only one.
+pub fn trimmed(run: Entry, page: u64) -> Entry? {
+  if run.span() == 1 { return none }
+  if page == run.start() { return part(run, 1, run.span()) }
+  if page == run.last_page() { return run.with_span(run.span() - 1) }
+  none
+}
 
 // Returns what's left of a run before and after one of its pages. Either may be empty.
 pub fn around(run: Entry, page: u64) -> (Entry, Entry) {

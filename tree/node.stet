@@ -52,7 +52,12 @@ pub fn set_child(edit arena: Arena, node: Entry, slot: Int, after: Entry) {
   counts.occupied += Int(before.is_empty()) - Int(after.is_empty())
   counts.unguarded += Int(is_unguarded(after, node)) - Int(is_unguarded(before, node))
   set_header(edit arena, node, counts)
-  arena.nodes.store(node.cell_of(slot), [after.tag, after.target])
+  store(edit arena, node.cell_of(slot), after)
+}
+
+// Stores an entry that counts for the same as the one it replaces.
+pub fn store(edit arena: Arena, cell: Int, after: Entry) {
+  arena.nodes.store(cell, [after.tag, after.target])
 }
 
 fn is_unguarded(below: Entry, parent: Entry) -> Bool {
@@ -66,6 +71,9 @@ pub fn adopt(edit arena: Arena, node: Entry, orphan: Entry) {
 }
 
 pub fn is_half_full(occupied: Int, width: Width) -> Bool { 2 * occupied >= 1 << width }
+
+// Narrowing waits for a quarter, so that a node that has just widened isn't close to it.
+pub fn is_sparse(occupied: Int, width: Width) -> Bool { 4 * occupied <= 1 << width }
 
 // Every node goes through this once it's been made and filled.
 pub fn check_half_full(arena: Arena, node: Entry) {

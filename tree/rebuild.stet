@@ -17,11 +17,9 @@ const leaves_per_change = 8
 pub fn is_due(arena: Arena, tree: Entry) -> Bool {
   if not tree.is_node() { return false }
   counts = node.header(arena, tree)
-  counts.cooldown == 0 and (is_sparse(tree, counts) or may_widen(tree, counts))
+  counts.cooldown == 0
+    and (node.is_sparse(counts.occupied, tree.width()) or may_widen(tree, counts))
 }
-
-// Narrowing waits for a quarter, so that a node that has just widened isn't close to it.
-fn is_sparse(tree: Entry, counts: Header) -> Bool { 4 * counts.occupied <= tree.slot_count() }
 
 // This is only a hint, since one half of an unguarded child may be empty. `build` decides.
 fn may_widen(tree: Entry, counts: Header) -> Bool {
@@ -67,7 +65,7 @@ fn move_lists(edit arena: Arena, from: Pool<1>, tree: Entry) -> Entry {
 
 // Narrows a list that's down to a quarter, by building its pages into whatever suits them now.
 pub fn resize_list(edit arena: Arena, list: Entry) -> Entry {
-  if 4 * frames.count(arena, list) > list.slot_count() { return list }
+  if not node.is_sparse(frames.count(arena, list), list.width()) { return list }
   var pages = List<Entry>()
   leaf.split(edit arena, list, edit pages)
   build(edit arena, pages)

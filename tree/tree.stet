@@ -1,24 +1,63 @@
 // Walks and edits a tree of entries. An edit returns the entry that takes its subtree's place, and
 // leaves it to the caller to resize that one.
 import ./arena { Arena }
-import ./entry { Bit, Entry, highest_difference, max_width }
+import ./entry { Bit, Entry, empty_entry, highest_difference, max_width }
 import ./frames
 import ./leaf
 import ./node
 import ./rebuild
 
-// Returns the leaf or the empty entry where an address's walk ends, or none if a guard stops it.
-pub inline fn walk(arena: Arena, root: Entry, address: u64) -> Entry? {
-  if not root.is_node() { return root }
-  var cell = root.cell_of(try root.slot_for(address))
+// Where a walk ends: at a leaf or an empty entry, which is the root or else is in a node's slot.
+pub data Spot { entry: Entry, parent: Entry, cell: Int }
+
+// Returns where an address's walk ends, or none if a guard stops it.
+pub inline fn walk(arena: Arena, root: Entry, address: u64) -> Spot? {
+  if not root.is_node() { return Spot { entry: root, parent: empty_entry, cell: 0 } }
+  first_cell = root.cell_of(try root.slot_for(address))
+  first = node.entry_in(arena, first_cell)
 
   // In a sparse table, about half of the walks go on from here, and few go any further. The
   // processor can't guess which half, and a wrong guess would cost it a whole trip to memory.
-  cell = node.entry_in(arena, cell).step_from(cell, address)
+  var cell = first.step_from(first_cell, address)
+  var parent = if cell == first_cell { root } else { first }
 
   var at = node.entry_in(arena, cell)
-  while at.is_node() { at = node.child(arena, at, try at.slot_for(address)) }
-  at
+  while at.is_node() {
+    parent = at
+    cell = at.cell_of(try at.slot_for(address))
+    at = node.entry_in(arena, cell)
+  }
+
+  Spot { entry: at, parent, cell }
+}
+
+// Most pages of an object or a heap only lengthen the leaf where their walk ends, and no node needs
+// to hear of it. This adds a page in that way if it can, and returns whether it did.
+pub inline fn insert_in_place(edit arena: Arena, spot: Spot, page: u64, frame: u64) -> Bool {
+  if not spot.keeps_a_guard(page) { return false }
+  longer = leaf.append(edit arena, spot.entry, page, frame) else return false
+  node.store(edit arena, spot.cell, longer)
+  true
+}
+
+// Likewise removes a page from the leaf that has it, unless that has to go, split or narrow.
+pub inline fn remove_in_place(edit arena: Arena, spot: Spot, page: u64) -> Bool {
+  if spot.entry.is_list() {
+    if node.is_sparse(frames.count(arena, spot.entry) - 1, spot.entry.width()) { return false }
+    frames.clear(edit arena, spot.entry, page)
+    return true
+  }
+
+  shorter = leaf.trimmed(spot.entry, page) else return false
+  if not spot.keeps_a_guard(spot.entry.last_page()) { return false }
+  node.store(edit arena, spot.cell, shorter)
+  true
+}
+
+// Whether a leaf that ended at this page would be in a node's slot with a guard. The node counts
+// its children that have none.
+fn Spot.keeps_a_guard(self, last_page: u64) -> Bool {
+  @parent.is_node() and (@entry.start() ^ last_page) >> (@parent.shift() - 1) == 0
 }
 
 // A list counts as a node, since a slot is read from it.
@@ -56,13 +95,7 @@ pub fn remove(edit arena: Arena, tree: Entry, page: u64) -> Entry {
 }
 
 fn insert_at_leaf(edit arena: Arena, tree: Entry, page: Entry) -> Entry {
-  if leaf.stretched(tree, page) is some(longer) {
-    if longer.is_list() {
-      frames.put(edit arena, longer, page.start(), page.first_frame())
-    }
-
-    return longer
-  }
+  if leaf.add(edit arena, tree, page) is some(longer) { return longer }
 
   both = if page.start() < tree.start() { [page, tree] } else { [tree, page] }
   if highest_difference(tree.start(), page.start()) < tree.top() {
