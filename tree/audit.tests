@@ -59,7 +59,7 @@ fn check_entry(arena: Arena, tree: Entry, edit totals: Totals) {
     slots: tree.slot_count(),
   }
 
-  totals.cells += 1 + tree.slot_count()
+  totals.cells += Int(tree.has_header()) + tree.slot_count()
 }
 
 fn check_list(arena: Arena, list: Entry, edit totals: Totals) {

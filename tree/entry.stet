@@ -29,6 +29,13 @@ pub type Width = Int where 0 <= it <= max_width
 // A place in one of the arena's pools. They'd have to pass 512 TiB to need more bits.
 pub type Block = Int where 0 <= it < 1 << 46
 
+// A block has 2^width slots. Most are so small that it's cheaper to count what's in their slots
+// than to keep a header.
+pub data Shape { width: Width, has_header: Bool }
+
+pub fn Shape.header_cells(self) -> Int { Int(@has_header) }
+pub fn Shape.cells(self) -> Int { @header_cells() + (1 << @width) }
+
 // The number of pages that a leaf spans, in the 22 bits that an entry has to spare.
 pub const max_span = (1 << 22) - 1
 pub type Span = Int where 0 <= it <= max_span
@@ -37,7 +44,7 @@ pub type Span = Int where 0 <= it <= max_span
 //
 //             tag                                     target
 //             63..12       11  10  9..0               63..52         51..6   5..0
-//     node    prefix        1   0  shift              0              block   width
+//     node    prefix        1   0  header flag, shift 0              block   width
 //     list    first page    0   1  top of the span    rest of span   block   width
 //     run     first page    0   0  top of the span    rest of span   the first frame
 //
@@ -46,6 +53,7 @@ pub data Entry { tag: u64, target: u64 }
 
 const node_flag: u64 = 1 << 11
 const list_flag: u64 = 1 << 10
+const header_flag: u64 = 1 << 6
 
 pub const empty_entry = Entry { tag: 0, target: 0 }
 
@@ -84,21 +92,27 @@ pub fn Entry.start(self) -> u64 { @tag & ~offset_mask }
 
 // Returns the position of the lowest bit of a node's or a leaf's prefix.
 pub fn Entry.top(self) -> Int {
-  if @is_node() {
-    @shift() + @width()
-  } else {
-    ((@start() ^ @last_page()) | offset_mask).bit_width()
-  }
+  // Both are worked out, since the processor can't guess which one is needed.
+  node_top = @shift() + @width()
+  first = @tag >> offset_bits
+  leaf_top = (first ^ (first + u64(max(@span(), 1) - 1))).bit_width() + offset_bits
+  if @is_node() { node_top } else { leaf_top }
 }
 
-// This is for nodes.
+// These are for nodes.
 pub fn Entry.shift(self) -> Bit { Int(@tag & 63) }
+
+pub fn Entry.has_header(self) -> Bool {
+  @tag & (node_flag | header_flag) == node_flag | header_flag
+}
+
+pub fn Entry.with_header(self) -> Entry { Entry { tag: @tag | header_flag, target: @target } }
 
 // These are for nodes and lists.
 pub fn Entry.block(self) -> Block { Int(@target <<% 12 >> 18) }
 pub fn Entry.width(self) -> Width { Int(@target & 31) }
 pub fn Entry.slot_count(self) -> Int { 1 << @width() }
-pub fn Entry.cell_of(self, slot: Int) -> Int { @block() + 1 + slot }
+pub fn Entry.cell_of(self, slot: Int) -> Int { @block() + slot }
 
 // Returns the bits of a number that are wide enough to pick a slot.
 pub fn Entry.low_bits(self, number: u64) -> Int { Int(number & ((1 << @width()) - 1)) }
@@ -138,7 +152,7 @@ pub fn Entry.step_from(self, cell: Int, address: u64) -> Int {
   mismatch = index >> (@target & 63) | ~@tag & node_flag
 
   // This only counts for a node that matches, whose target and index have no higher bits.
-  below = Int(@target >> 6) + 1 + Int(index & 0xffff_ffff)
+  below = Int(@target >> 6) + Int(index & 0xffff_ffff)
   if mismatch == 0 { below } else { cell }
 }
 

@@ -40,6 +40,12 @@ pub inline fn append(edit arena: Arena, leaf: Entry, page: u64, frame: u64) -> E
   leaf.with_span(span + 1)
 }
 
+// Whether a page misses a leaf's guard, and is too far away to share a leaf with it.
+pub fn is_far(leaf: Entry, page: u64) -> Bool {
+  distance = (number(page) - number(leaf.start())).abs()
+  distance > max_span and (leaf.start() ^ page).bit_width() > leaf.top()
+}
+
 // Adds a page to a leaf wherever there's room for it, and returns the leaf's new entry.
 pub fn add(edit arena: Arena, leaf: Entry, page: Entry) -> Entry? {
   if append(edit arena, leaf, page.start(), page.first_frame()) is some(longer) { return longer }
@@ -70,6 +76,14 @@ pub fn trimmed(run: Entry, page: u64) -> Entry? {
   if page == run.start() { return part(run, 1, run.span()) }
   if page == run.last_page() { return run.with_span(run.span() - 1) }
   none
+}
+
+// Returns a list's entry without the holes at the ends of its span.
+pub fn tightened(arena: Arena, list: Entry) -> Entry {
+  var first = list.start(), last = list.last_page()
+  while frames.get(arena, list, first) is none { first += page_size }
+  while frames.get(arena, list, last) is none { last -= page_size }
+  Entry.list(first, span_of(first, last), list.width(), list.block())
 }
 
 // Returns what's left of a run before and after one of its pages. Either may be empty.

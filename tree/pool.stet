@@ -1,14 +1,15 @@
 // A row of cells that's handed out in blocks. Each cell has the same number of 64-bit words.
 //
-// A block is one cell for a header and then 2^width cells for slots. A block that's been released
-// waits on the free list for its width, which is linked through the header cells.
-import ./entry { Width, max_width }
+// A block is known by its first slot, and has its header, if any, in the cell before that. One
+// that's been released waits on the free list for its shape, which is linked through the first
+// slots.
+import ./entry { Block, Shape, max_width }
 
 const end_of_list = u64.max_value()
 
 pub type Pool<words> {
   cells: List<[u64; words]> = [],
-  first_free: [u64; max_width + 1] = [end_of_list; max_width + 1],
+  first_free: [[u64; 2]; max_width + 1] = [[end_of_list; 2]; max_width + 1],
   free_cells: Int = 0,
 }
 
@@ -23,32 +24,35 @@ pub fn Pool.is_wasteful(self) -> Bool { 3 * @free_cells > @cells.size }
 pub fn Pool.load(self, at: Int) -> [u64; words] { @cells[at] }
 pub fn Pool.store(edit self, at: Int, cell: [u64; words]) { @cells[at] = cell }
 
-// Returns the first cell of a block that's filled with zeros.
-pub fn Pool.allocate(edit self, width: Width) -> Size {
+// Returns a block that's filled with zeros.
+pub fn Pool.allocate(edit self, shape: Shape) -> Block {
   zero = [u64(0); words]
-  size = 1 + (1 << width)
-  if @first_free[width] == end_of_list {
-    block = @cells.size
-    @cells.grow_by(size, zero)
+  edit first_free = @first_free[shape.width][shape.header_cells()]
+  if first_free == end_of_list {
+    block = @cells.size + shape.header_cells()
+    @cells.grow_by(shape.cells(), zero)
     return block
   }
 
-  block = Size(@first_free[width])
-  @first_free[width] = @cells[block][0]
-  @free_cells -= size
-  @cells[block..block + size].fill(zero)
+  block = Block(first_free)
+  first_free = @cells[block][0]
+  @free_cells -= shape.cells()
+  start = block - shape.header_cells()
+  @cells[start..start + shape.cells()].fill(zero)
   block
 }
 
-pub fn Pool.release(edit self, block: Size, width: Width) {
-  @cells[block][0] = @first_free[width]
-  @first_free[width] = u64(block)
-  @free_cells += 1 + (1 << width)
+pub fn Pool.release(edit self, block: Block, shape: Shape) {
+  edit first_free = @first_free[shape.width][shape.header_cells()]
+  @cells[block][0] = first_free
+  first_free = u64(block)
+  @free_cells += shape.cells()
 }
 
-// Returns the first cell of a new block that's a copy of one in another pool.
-pub fn Pool.copy_in(edit self, from: Pool<words>, block: Size, width: Width) -> Size {
-  copied = @cells.size
-  @cells.extend(from.cells[block..block + 1 + (1 << width)])
+// Returns a new block that's a copy of one in another pool.
+pub fn Pool.copy_in(edit self, from: Pool<words>, block: Block, shape: Shape) -> Block {
+  copied = @cells.size + shape.header_cells()
+  start = block - shape.header_cells()
+  @cells.extend(from.cells[start..start + shape.cells()])
   copied
 }

@@ -66,8 +66,16 @@ fn move_lists(edit arena: Arena, from: Pool<1>, tree: Entry) -> Entry {
 // Narrows a list that's down to a quarter, by building its pages into whatever suits them now.
 pub fn resize_list(edit arena: Arena, list: Entry) -> Entry {
   if not node.is_sparse(frames.count(arena, list), list.width()) { return list }
+  tight = leaf.tightened(arena, list)
+  if tight.span() == 1 {
+    frame = frames.get(arena, tight, tight.start()) else panic("a tight list starts with a page")
+    frames.release(edit arena, tight)
+    return Entry.page(tight.start(), frame)
+  }
+
+  if leaf.merge(edit arena, [tight]) is some(narrower) { return narrower }
   var pages = List<Entry>()
-  leaf.split(edit arena, list, edit pages)
+  leaf.split(edit arena, tight, edit pages)
   build(edit arena, pages)
 }
 

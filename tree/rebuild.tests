@@ -62,7 +62,9 @@ test "each node is the widest that's half full, in under 5 cells a page" (
 test "pages in pairs, the worst case, come close to 5 cells a page" {
   var arena = Arena {}
   _ = built(edit arena, List.filled_by(64, n => spread_out(n)))
-  expect arena.bytes() == 16 * 5 * 63
+
+  // There are 63 nodes. The 15 that are over 8 leaves or more have a cooldown, and so a header.
+  expect arena.bytes() == 16 * (4 * 63 + 15)
 }
 
 // Puts each bit of a number four places from the next.

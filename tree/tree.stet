@@ -79,7 +79,8 @@ pub fn insert(edit arena: Arena, tree: Entry, page: Entry) -> Entry {
   slot = tree.slot_for(page.start()) else return insert_beside(edit arena, tree, page)
 
   below = insert(edit arena, node.child(arena, tree, slot), page)
-  record_change(edit arena, tree, slot, below)
+  resized = rebuild.resize(edit arena, below)
+  record_change(edit arena, tree, slot, resized)
   tree
 }
 
@@ -90,11 +91,15 @@ pub fn remove(edit arena: Arena, tree: Entry, page: u64) -> Entry {
   slot = tree.slot_for(page) else panic("a mapped page matches every guard above it")
 
   below = remove(edit arena, node.child(arena, tree, slot), page)
-  record_change(edit arena, tree, slot, below)
-  if node.header(arena, tree).occupied == 1 { collapse(edit arena, tree) } else { tree }
+
+  // A node with no header has no cooldown to end, and is too small to narrow.
+  resized = if below.has_header() { rebuild.resize(edit arena, below) } else { below }
+  record_change(edit arena, tree, slot, resized)
+  if node.occupied(arena, tree) == 1 { collapse(edit arena, tree) } else { tree }
 }
 
 fn insert_at_leaf(edit arena: Arena, tree: Entry, page: Entry) -> Entry {
+  if leaf.is_far(tree, page.start()) { return insert_beside(edit arena, tree, page) }
   if leaf.add(edit arena, tree, page) is some(longer) { return longer }
 
   both = if page.start() < tree.start() { [page, tree] } else { [tree, page] }
@@ -119,8 +124,7 @@ fn remove_at_leaf(edit arena: Arena, tree: Entry, page: u64) -> Entry {
 
 // Stores what an edit left in one of a node's slots.
 fn record_change(edit arena: Arena, tree: Entry, slot: Int, below: Entry) {
-  resized = rebuild.resize(edit arena, below)
-  node.set_child(edit arena, tree, slot, resized)
+  node.set_child(edit arena, tree, slot, below)
   node.cool(edit arena, tree)
 }
 
@@ -139,7 +143,7 @@ fn insert_beside(edit arena: Arena, tree: Entry, page: Entry) -> Entry {
   can_widen = tree.is_node()
     and bit == tree.top()
     and tree.width() < max_width
-    and node.is_half_full(node.header(arena, tree).occupied + 1, tree.width() + 1)
+    and node.is_half_full(node.occupied(arena, tree) + 1, tree.width() + 1)
 
   parent = if can_widen {
     widen_upward(edit arena, tree)
@@ -155,7 +159,7 @@ fn insert_beside(edit arena: Arena, tree: Entry, page: Entry) -> Entry {
 // Turns the last bit of a node's guard into an index bit. That leaves the children as they are, so
 // unlike a rebuild it needn't wait for the node to cool down.
 fn widen_upward(edit arena: Arena, tree: Entry) -> Entry {
-  cooldown = node.header(arena, tree).cooldown
+  cooldown = node.cooldown(arena, tree)
   wider = node.create(edit arena, tree.start(), tree.shift(), tree.width() + 1, cooldown)
   for slot in 0..tree.slot_count() {
     child = node.child(arena, tree, slot)
@@ -172,7 +176,7 @@ fn split_guard(edit arena: Arena, tree: Entry, bit: Bit) -> Entry {
   shift = max(bit - 1, tree.top())
 
   // Rebuilding the new node would rebuild the old tree too, so it has to wait just as long.
-  cooldown = if tree.is_node() { node.header(arena, tree).cooldown } else { 0 }
+  cooldown = node.cooldown(arena, tree)
   fork = node.create(edit arena, tree.start(), shift, bit + 1 - shift, cooldown)
   node.adopt(edit arena, fork, tree)
   fork
