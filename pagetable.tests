@@ -201,9 +201,9 @@ test "pages at every power of two don't give a dense region a level for each" {
 
 test "each neighborhood gets its own width" {
   far: u64 = 1 << 40
-  var pages = mapping(numbers_below(256) + [far, far + 2])
+  var pages = mapping(numbers_below(256) + [far, far + 2, far + 3])
   expect audit.slots(node.child(pages.arena, pages.root, 0)) == 256
-  expect audit.slots(node.child(pages.arena, pages.root, 2)) == 4
+  expect audit.slots(node.child(pages.arena, pages.root, pages.root.slot_count() / 2)) == 4
 
   for number in 8..256 { _ = pages.unmap(u64(number) * 4096) }
   expect audit.slots(node.child(pages.arena, pages.root, 0)) == 8

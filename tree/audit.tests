@@ -51,7 +51,9 @@ fn check_entry(arena: Arena, tree: Entry, edit totals: Totals) {
   expect counts.occupied == occupied and counts.unguarded == unguarded
   if counts.cooldown == 0 {
     expect 4 * occupied > tree.slot_count()
-    expect occupied + unguarded < tree.slot_count() or tree.shift() == 12
+    expect occupied + unguarded < tree.slot_count()
+      or tree.shift() == 12
+      or is_leaf_pair(arena, tree)
   }
 
   totals.nodes[(tree.start(), tree.shift(), tree.width())] = Fill {
@@ -60,6 +62,17 @@ fn check_entry(arena: Arena, tree: Entry, edit totals: Totals) {
   }
 
   totals.cells += Int(tree.has_header()) + tree.slot_count()
+}
+
+// Whether a node has two slots, each with a leaf that has a guard. It needn't widen.
+pub fn is_leaf_pair(arena: Arena, tree: Entry) -> Bool {
+  if tree.slot_count() != 2 { return false }
+  for slot in 0..2 {
+    child = node.child(arena, tree, slot)
+    if child.is_node() or child.top() == tree.shift() { return false }
+  }
+
+  true
 }
 
 fn check_list(arena: Arena, list: Entry, edit totals: Totals) {

@@ -16,9 +16,21 @@ const leaves_per_change = 8
 // Whether a node should widen or narrow, and has cooled down enough to do so.
 pub fn is_due(arena: Arena, tree: Entry) -> Bool {
   if not tree.is_node() { return false }
+  if tree.width() == 1
+      and is_plain_pair([node.child(arena, tree, 0), node.child(arena, tree, 1)], tree.top()) {
+    return false
+  }
+
   counts = node.header(arena, tree)
   counts.cooldown == 0
     and (node.is_sparse(counts.occupied, tree.width()) or may_widen(tree, counts))
+}
+
+// Whether there are just two leaves, which would each have a guard in a node of two slots. Four
+// slots would be half full, but would shorten no walk, and most nodes of a sparse table are like
+// this.
+fn is_plain_pair(children: [Entry], top: Int) -> Bool {
+  children.size == 2 and children.all(child => not child.is_node() and child.top() < top - 1)
 }
 
 // This is only a hint, since one half of an unguarded child may be empty. `build` decides.
@@ -93,7 +105,8 @@ fn dismantle(edit arena: Arena, tree: Entry, edit leaves: List<Entry>) {
   }
 }
 
-// Builds a tree of leaves that are in order, with every node as wide as it may be.
+// Builds a tree of leaves that are in order, with every node as wide as it may be, unless it only
+// has to tell two leaves apart.
 //
 // A node with c children takes at most 2c + 1 cells, which is at most 5(c - 1). The c - 1 of all
 // the nodes add up to one less than the number of leaves, so they take under 5 cells a leaf.
@@ -105,7 +118,7 @@ pub fn build(edit arena: Arena, leaves: [Entry]) -> Entry {
   if leaf.merge(edit arena, leaves) is some(merged) { return merged }
 
   top = highest_difference(leaves[0].start(), leaves[leaves.size - 1].last_page()) + 1
-  width = widest_half_full(leaves, top)
+  width = if is_plain_pair(leaves, top) { 1 } else { widest_half_full(leaves, top) }
   shift = top - width
   if leaves.any(each_leaf => each_leaf.top() > shift) {
     pieces = split_above(edit arena, leaves, shift)

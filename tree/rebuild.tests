@@ -11,13 +11,13 @@ fn root_slots(page_numbers: [u64]) -> Int {
 
 test root_slots {
   [0, 1]                    => 2
-  [0, 2]                    => 4
+  [0, 2]                    => 2
   [0, 2, 4]                 => 4
   [0, 2, 4, 6]              => 8
   [0, 1, 2, 15]             => 4
   [0, 2, 4, 6, 8, 10, 12]   => 8
   [0, 1, 2, 3, 4, 5, 6, 15] => 16
-  [0, 0xf_ffff_ffff_ffff]   => 4
+  [0, 0xf_ffff_ffff_ffff]   => 2
 }
 
 fn prefixes_below(arena: Arena, tree: Entry) -> List<u64> {
@@ -37,7 +37,9 @@ fn expect_widest(arena: Arena, tree: Entry) {
   if not tree.is_node() { return }
   addresses = prefixes_below(arena, tree)
   expect 2 * slots_filled(addresses, tree.shift()) >= tree.slot_count()
-  expect tree.shift() == 12 or slots_filled(addresses, tree.shift() - 1) < tree.slot_count()
+  expect tree.shift() == 12
+    or audit.is_leaf_pair(arena, tree)
+    or slots_filled(addresses, tree.shift() - 1) < tree.slot_count()
   for slot in 0..tree.slot_count() { expect_widest(arena, node.child(arena, tree, slot)) }
 }
 
@@ -59,12 +61,13 @@ test "each node is the widest that's half full, in under 5 cells a page" (
   expect_widest(arena, root)
 }
 
-test "pages in pairs, the worst case, come close to 5 cells a page" {
+test "pages in pairs take two slots for each pair, and four for each node above" {
   var arena = Arena {}
   _ = built(edit arena, List.filled_by(64, n => spread_out(n)))
 
-  // There are 63 nodes. The 15 that are over 8 leaves or more have a cooldown, and so a header.
-  expect arena.bytes() == 16 * (4 * 63 + 15)
+  // Of the 63 nodes, 32 are over two leaves, and 15 are over enough to need a cooldown and a
+  // header.
+  expect arena.bytes() == 16 * (2 * 32 + 4 * 31 + 15)
 }
 
 // Puts each bit of a number four places from the next.

@@ -79,8 +79,7 @@ pub fn insert(edit arena: Arena, tree: Entry, page: Entry) -> Entry {
   slot = tree.slot_for(page.start()) else return insert_beside(edit arena, tree, page)
 
   below = insert(edit arena, node.child(arena, tree, slot), page)
-  resized = rebuild.resize(edit arena, below)
-  record_change(edit arena, tree, slot, resized)
+  record_change(edit arena, tree, slot, below)
   tree
 }
 
@@ -91,10 +90,7 @@ pub fn remove(edit arena: Arena, tree: Entry, page: u64) -> Entry {
   slot = tree.slot_for(page) else panic("a mapped page matches every guard above it")
 
   below = remove(edit arena, node.child(arena, tree, slot), page)
-
-  // A node with no header has no cooldown to end, and is too small to narrow.
-  resized = if below.has_header() { rebuild.resize(edit arena, below) } else { below }
-  record_change(edit arena, tree, slot, resized)
+  record_change(edit arena, tree, slot, below)
   if node.occupied(arena, tree) == 1 { collapse(edit arena, tree) } else { tree }
 }
 
@@ -124,7 +120,8 @@ fn remove_at_leaf(edit arena: Arena, tree: Entry, page: u64) -> Entry {
 
 // Stores what an edit left in one of a node's slots.
 fn record_change(edit arena: Arena, tree: Entry, slot: Int, below: Entry) {
-  node.set_child(edit arena, tree, slot, below)
+  resized = rebuild.resize(edit arena, below)
+  node.set_child(edit arena, tree, slot, resized)
   node.cool(edit arena, tree)
 }
 
@@ -173,7 +170,8 @@ fn widen_upward(edit arena: Arena, tree: Entry) -> Entry {
 // Returns a new node above a tree, whose index begins at this bit of the tree's guard.
 fn split_guard(edit arena: Arena, tree: Entry, bit: Bit) -> Entry {
   // Two children make four slots half full, so the node takes a second bit if the guard has one.
-  shift = max(bit - 1, tree.top())
+  // Two leaves would gain nothing from that.
+  shift = if tree.is_node() { max(bit - 1, tree.top()) } else { bit }
 
   // Rebuilding the new node would rebuild the old tree too, so it has to wait just as long.
   cooldown = node.cooldown(arena, tree)
