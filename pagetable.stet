@@ -54,9 +54,11 @@ pub fn PageTable.map(edit self, page: u64, frame: u64) fails Refusal {
   }
 
   @page_count += 1
-  leaf.earn_allowance(edit @arena)
+  leaf.earn_allowance(edit @arena, @page_count)
   if not (spot is some(end) and tree.insert_in_place(edit @arena, end, page, frame)) {
     @insert(page, frame)
+  } else if @is_too_large() {
+    @tidy()
   }
 }
 
@@ -75,7 +77,7 @@ pub fn PageTable.unmap(edit self, page: u64) -> u64? fails Refusal {
   frame = try leaf.translate(@arena, spot.entry, page)
 
   @page_count -= 1
-  leaf.earn_allowance(edit @arena)
+  leaf.earn_allowance(edit @arena, @page_count)
   if not tree.remove_in_place(edit @arena, spot, page) {
     @remove(page)
   } else if @is_too_large() {
@@ -92,13 +94,11 @@ pub fn PageTable.walk_length(self, address: u64) -> Int { tree.walk_length(@aren
 pub fn PageTable.arena_bytes(self) -> Int { @arena.bytes() }
 
 fn PageTable.insert(edit self, page: u64, frame: u64) {
-  leaf.limit_allowance(edit @arena, @page_count)
   @root = tree.insert(edit @arena, @root, Entry.page(page, frame))
   @tidy()
 }
 
 fn PageTable.remove(edit self, page: u64) {
-  leaf.limit_allowance(edit @arena, @page_count)
   @root = tree.remove(edit @arena, @root, page)
   @tidy()
 }

@@ -9,11 +9,10 @@ import ./node
 // stay in nodes, which are slower and larger but need no splitting.
 const allowance_per_change = 4
 
-pub fn earn_allowance(edit arena: Arena) { arena.allowance += allowance_per_change }
-
-// Keeps a long quiet spell from paying for a long busy one.
-pub fn limit_allowance(edit arena: Arena, page_count: Size) {
-  arena.allowance = min(arena.allowance, allowance_per_change * (page_count + 16))
+// The limit keeps a long quiet spell from paying for a long busy one.
+pub fn earn_allowance(edit arena: Arena, page_count: Size) {
+  arena.allowance =
+    min(arena.allowance + allowance_per_change, allowance_per_change * (page_count + 16))
 }
 
 // Two pages make four slots half full.
@@ -26,15 +25,15 @@ pub fn translate(arena: Arena, leaf: Entry, address: u64) -> u64? {
   (try frames.get(arena, leaf, address)) | (offset % page_size)
 }
 
-// Adds a page that comes right after a leaf's last, if there's room. Returns the leaf's new entry.
+// Adds a page if it comes right after a leaf's last, and they can be one leaf. Returns its new
+// entry.
 pub inline fn append(edit arena: Arena, leaf: Entry, page: u64, frame: u64) -> Entry? {
   span = leaf.span()
   if span == 0 or span == max_span or number(page) - number(leaf.start()) != span { return none }
-  if leaf.is_list() {
-    if span == leaf.slot_count() { return none }
+  if leaf.is_list() and span < leaf.slot_count() {
     frames.put(edit arena, leaf, page, frame)
-  } else if number(frame) - number(leaf.first_frame()) != span {
-    return none
+  } else if leaf.is_list() or number(frame) - number(leaf.first_frame()) != span {
+    return merge(edit arena, [leaf, Entry.page(page, frame)])
   }
 
   leaf.with_span(span + 1)
