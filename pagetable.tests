@@ -175,6 +175,20 @@ test "adjacent pages with other frames make one list, wherever they start" {
   expect pages.translate((777 + 1024) * 4096) is none and pages.translate(752 * 4096) is none
 }
 
+test "a list takes four bytes a slot until it's given a high frame" {
+  var pages = PageTable.new()
+  for number in numbers_below(8) { pages.map(number * 4096, (1 << 44) - 8192) }
+  expect pages.root.is_packed()
+
+  high = each(u64(1 << 44) - 4096, last_page)
+  _ = pages.unmap(3 * 4096)
+  pages.map(3 * 4096, high)
+  expect not pages.root.is_packed()
+  for number in numbers_below(8) {
+    expect pages.translate(number * 4096) == if number == 3 { high } else { (1 << 44) - 8192 }
+  }
+}
+
 test "a run doesn't go on past the end of either address space" {
   var pages = PageTable.new()
   pages.map(0x1000, last_page)
@@ -249,7 +263,7 @@ test "a few pages that come and go can't keep a large table resizing" {
 }
 
 // How frames are chosen. In step with the pages, they make runs whatever order the pages come in.
-type Frames = in_turn | in_step | in_step_mostly | scattered
+type Frames = in_turn | in_step | in_step_mostly | scattered | around_16_tib
 
 // A table beside the plainest model of one: a Map from each page to its frame.
 type Twins {
@@ -266,6 +280,7 @@ fn Twins.frame_for(edit self, page: u64) -> u64 {
     :in_step => page -% 0x5000  // Frames pass the end of their space, where pages don't.
     :in_step_mostly => if @turn % 16 == 0 { 0 } else { page }
     :scattered => (@turn *% 0x9e37_79b9_7f4a_7c15) & last_page
+    :around_16_tib => (1 << 44) - (@turn * 7 % 23) * 4096  // A few are too high to be packed.
   }
 }
 

@@ -4,7 +4,7 @@ import ./sandbox { Frames, Sandbox }
 
 fn main() -> u8 {
   frames = frames_argument() else {
-    Log.line("usage: load [consecutive | scattered]")
+    Log.line("usage: load [consecutive | shuffled | scattered]")
     return 2
   }
 

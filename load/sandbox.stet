@@ -3,8 +3,9 @@
 import pagetable { PageTable, page_size }
 import random
 
-// A runtime may hand its frames out in order, or from a pool that has long since been stirred.
-pub type Frames = consecutive | scattered
+// A runtime may hand its frames out in order, or in any order from 64 GiB of memory. At worst,
+// they're scattered over all 64 bits.
+pub type Frames = consecutive | shuffled | scattered
 
 const heap_start: u64 = 0x7f3a_9c5e_7000
 const longest_object = 8
@@ -96,6 +97,7 @@ fn Sandbox.next_frame(edit self) -> u64 {
   @frames_used += 1
   match @frames {
     :consecutive => @frames_used * page_size
+    :shuffled => (@frames_used * 0x9e_3779) % (1 << 24) * page_size
     :scattered => (@frames_used *% 0x9e37_79b9_7f4a_7c15).round_down(page_size)
   }
 }

@@ -45,7 +45,7 @@ pub type Span = Int where 0 <= it <= max_span
 //             tag                                     target
 //             63..12       11  10  9..0               63..52         51..6   5..0
 //     node    prefix        1   0  header flag, shift 0              block   width
-//     list    first page    0   1  top of the span    rest of span   block   width
+//     list    first page    0   1  top of the span    rest of span   block   packed flag, width
 //     run     first page    0   0  top of the span    rest of span   the first frame
 //
 // An empty entry is a run of no pages.
@@ -54,6 +54,7 @@ pub data Entry { tag: u64, target: u64 }
 const node_flag: u64 = 1 << 11
 const list_flag: u64 = 1 << 10
 const header_flag: u64 = 1 << 6
+const packed_flag: u64 = 1 << 5
 
 pub const empty_entry = Entry { tag: 0, target: 0 }
 
@@ -66,9 +67,9 @@ pub fn Entry.run(start: u64, span: Span, frame: u64) -> Entry {
   }
 }
 
-pub fn Entry.list(start: u64, span: Span, width: Width, block: Block) -> Entry {
-  run = Entry.run(start, span, block_and_width(block, width) << offset_bits)
-  Entry { tag: run.tag | list_flag, target: run.target }
+pub fn Entry.list(start: u64, span: Span, width: Width, block: Block, is_packed: Bool) -> Entry {
+  target = block_and_width(block, width) | if is_packed { packed_flag } else { 0 }
+  Entry { tag: list_flag, target }.spanning(start, span)
 }
 
 // Returns the entry for a node whose prefix is taken from this address.
@@ -128,6 +129,13 @@ pub fn Entry.with_span(self, span: Span) -> Entry {
     target: (u64(span) & 0xfff) << 52 | @target <<% 12 >> 12,
   }
 }
+
+pub fn Entry.spanning(self, start: u64, span: Span) -> Entry {
+  Entry { tag: start & ~offset_mask | @tag & offset_mask, target: @target }.with_span(span)
+}
+
+// This is for lists.
+pub fn Entry.is_packed(self) -> Bool { @target & packed_flag != 0 }
 
 // This is for runs.
 pub fn Entry.first_frame(self) -> u64 { @target <<% offset_bits }

@@ -18,7 +18,7 @@ test "a step without a branch goes where the plain one does" (address: u64) {
 }
 
 test "a step stays at a leaf or an empty entry" (address: u64, span: Span, frame: u64) {
-  leaves = [empty_entry, Entry.run(address, span, frame), Entry.list(address, span, 22, 9)]
+  leaves = [empty_entry, Entry.run(address, span, frame), Entry.list(address, span, 22, 9, true)]
   for leaf in leaves { expect leaf.step_from(-1, address) == -1 }
 }
 

@@ -1,64 +1,97 @@
-// A list of frames as it's laid out in the arena: one word for each slot, after a count of its
-// pages if it has more than eight.
+// A list of frames as it's laid out in the arena: its slots, after a count of its pages if it has
+// more than eight.
 //
 // The low bits of a page's number are its slot. So the slots form a ring, and the list's span can
-// grow at either end without moving anything.
+// grow at either end without moving anything. A slot holds its frame's number plus one, or else 0.
+// It takes a word, but most machines' frames are low enough for a list to be packed two to a word.
 import ./arena { Arena }
 import ./entry { Entry, Shape, Span, Width, offset_bits }
 import ./pool { Pool }
 
-// A slot is 0, or a frame with this bit set.
-const present: u64 = 1
+const half_word: u64 = 0xffff_ffff
 
-fn shape(width: Width) -> Shape { Shape { width, has_header: width > 3 } }
+// Whether a frame fits in a packed list, as those below 16 TiB do, apart from the last.
+pub fn is_low(frame: u64) -> Bool { frame >> offset_bits < half_word }
+
+fn shape(width: Width, is_packed: Bool) -> Shape {
+  Shape { width: width - Int(is_packed), has_header: width > 3 }
+}
+
+fn shape_of(list: Entry) -> Shape { shape(list.width(), list.is_packed()) }
 
 // Returns a list with no pages yet.
-pub fn create(edit arena: Arena, start: u64, span: Span, width: Width) -> Entry {
-  Entry.list(start, span, width, arena.lists.allocate(shape(width)))
+pub fn create(edit arena: Arena, start: u64, span: Span, width: Width, is_packed: Bool) -> Entry {
+  Entry.list(start, span, width, arena.lists.allocate(shape(width, is_packed)), is_packed)
 }
 
-pub fn release(edit arena: Arena, list: Entry) {
-  arena.lists.release(list.block(), shape(list.width()))
-}
+pub fn release(edit arena: Arena, list: Entry) { arena.lists.release(list.block(), shape_of(list)) }
 
 // Returns a copy of a list that's in another pool.
 pub fn move_in(edit arena: Arena, from: Pool<1>, list: Entry) -> Entry {
-  block = arena.lists.copy_in(from, list.block(), shape(list.width()))
-  Entry.list(list.start(), list.span(), list.width(), block)
+  block = arena.lists.copy_in(from, list.block(), shape_of(list))
+  Entry.list(list.start(), list.span(), list.width(), block, list.is_packed())
 }
 
 pub fn count(arena: Arena, list: Entry) -> Int {
-  if shape(list.width()).has_header { return Int(arena.lists.load(list.block() - 1)[0]) }
+  layout = shape_of(list)
+  if layout.has_header { return Int(arena.lists.load(list.block() - 1)[0]) }
   var pages = 0
-  for slot in 0..list.slot_count() {
-    pages += Int(arena.lists.load(list.cell_of(slot))[0] & present)
+  for cell in list.block()..list.block() + layout.cells() {
+    [word] = arena.lists.load(cell)
+    pages += if list.is_packed() {
+      Int(word & half_word != 0) + Int(word > half_word)
+    } else {
+      Int(word != 0)
+    }
   }
 
   pages
 }
 
 // Returns the frame for an address that's within a list's span, or none at a hole.
-pub fn get(arena: Arena, list: Entry, address: u64) -> u64? {
-  [word] = arena.lists.load(place(list, address))
-  if word == 0 { none } else { word - present }
+pub inline fn get(arena: Arena, list: Entry, address: u64) -> u64? {
+  slot = list.low_bits(address >> offset_bits)
+  value = if list.is_packed() {
+    arena.lists.load(list.cell_of(slot >> 1))[0] >> (32 * (slot & 1)) & half_word
+  } else {
+    arena.lists.load(list.cell_of(slot))[0]
+  }
+
+  if value == 0 { none } else { (value - 1) << offset_bits }
 }
 
+pub fn can_hold(list: Entry, frame: u64) -> Bool { not list.is_packed() or is_low(frame) }
+
 // Fills a hole.
-pub fn put(edit arena: Arena, list: Entry, page: u64, frame: u64) {
-  arena.lists.store(place(list, page), [frame | present])
+pub inline fn put(edit arena: Arena, list: Entry, page: u64, frame: u64) {
+  require can_hold(list, frame)
+
+  set_slot(edit arena, list, page, (frame >> offset_bits) + 1)
   add_to_count(edit arena, list, 1)
 }
 
 // Leaves a hole.
-pub fn clear(edit arena: Arena, list: Entry, page: u64) {
-  arena.lists.store(place(list, page), [0])
+pub inline fn clear(edit arena: Arena, list: Entry, page: u64) {
+  set_slot(edit arena, list, page, 0)
   add_to_count(edit arena, list, -1)
 }
 
-fn add_to_count(edit arena: Arena, list: Entry, change: Int) {
-  if shape(list.width()).has_header {
-    arena.lists.store(list.block() - 1, [u64(count(arena, list) + change)])
+inline fn set_slot(edit arena: Arena, list: Entry, page: u64, value: u64) {
+  slot = list.low_bits(page >> offset_bits)
+  if list.is_packed() {
+    cell = list.cell_of(slot >> 1)
+    position = 32 * (slot & 1)
+    arena.lists.store(cell, [
+      arena.lists.load(cell)[0] & ~(half_word << position) | value << position,
+    ])
+  } else {
+    arena.lists.store(list.cell_of(slot), [value])
   }
 }
 
-fn place(list: Entry, address: u64) -> Int { list.cell_of(list.low_bits(address >> offset_bits)) }
+inline fn add_to_count(edit arena: Arena, list: Entry, change: Int) {
+  if shape_of(list).has_header {
+    header = list.block() - 1
+    arena.lists.store(header, [u64(Int(arena.lists.load(header)[0]) + change)])
+  }
+}
