@@ -15,6 +15,16 @@ pub type Pool<words> {
 
 pub fn Pool.new() -> Pool<words> { Pool {} }
 
+pub fn Pool.cells_in_use(self) -> Int { @cells.size - @free_cells }
+
+// Returns a pool with room to grow. Room that isn't used costs the host little, and a large pool
+// that's allocated in one piece is given huge pages, which shortens every trip to memory.
+pub fn Pool.with_room(cells: Size) -> Pool<words> {
+  var pool = Pool<words> {}
+  pool.cells.reserve_exact(cells)
+  pool
+}
+
 // Returns the size of all the cells, whether they're in use or free.
 pub fn Pool.bytes(self) -> Int { @cells.size * words * 8 }
 

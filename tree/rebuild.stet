@@ -52,12 +52,15 @@ pub fn resize(edit arena: Arena, tree: Entry) -> Entry {
 // first. Lists are slow to move, so they only get a new pool if a third of theirs is free.
 pub fn repack(edit arena: Arena, root: Entry) -> Entry {
   var leaves = List<Entry>()
+  leaves.reserve_exact(arena.nodes.cells_in_use())
   dismantle(edit arena, root, edit leaves)
   arena.nodes = Pool.new()
+  arena.nodes = Pool.with_room(4 * leaves.size)
   tree = if leaves.is_empty() { empty_entry } else { build(edit arena, leaves) }
   if not arena.lists.is_wasteful() { return tree }
 
-  old_lists = replace(edit arena.lists, Pool.new())
+  room = 4 * arena.lists.cells_in_use()
+  old_lists = replace(edit arena.lists, Pool.with_room(room))
   move_lists(edit arena, old_lists, tree)
 }
 
