@@ -262,6 +262,19 @@ test "a few pages that come and go can't keep a large table resizing" {
   expect 0 < repacks <= 512 * 6 / (2048 / 8) + 1
 }
 
+test "a stray page can't keep a large leaf splitting and merging" {
+  var pages = mapping_in_step(numbers_below(2048))
+  var merges = 0
+  for _ in 0..512 {
+    for number in [2048, 6144] { pages.map(u64(number) * 4096, u64(number) * 4096) }
+    for number in [6144, 2048] { _ = pages.unmap(u64(number) * 4096) }
+    if not pages.root.is_node() { merges += 1 }
+  }
+
+  // Each map and unmap pays for merging four pages.
+  expect 0 < merges <= 4 * (2048 + 512 * 4) / 2048
+}
+
 // How frames are chosen. In step with the pages, they make runs whatever order the pages come in.
 type Frames = in_turn | in_step | in_step_mostly | scattered | around_16_tib
 

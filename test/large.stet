@@ -11,6 +11,7 @@ fn main() {
     tease_a_dense_region(frame_stride, [2 << 20, 3 << 20, 5 << 19])
     tease_a_dense_region(frame_stride, [1 << 20, 3 << 20])
     tease_a_dense_region(frame_stride, [2 << 20])
+    outgrow_a_leaf(frame_stride)
   }
 }
 
@@ -55,6 +56,21 @@ fn tease_a_dense_region(frame_stride: Int, stray_numbers: [Int]) {
     for page in strays { _ = pages.unmap(page) }
     check_space(pages)
     if Clock.monotonic() - start > 120s { panic("the table is spending its time resizing") }
+  }
+}
+
+// A leaf spans just under 2^22 pages, and a region has to be able to pass that.
+fn outgrow_a_leaf(frame_stride: Int) {
+  count = (1 << 22) + 1000
+  var pages = PageTable.new()
+  for n in 0..count { pages.map(frame(n + 77), frame(n * frame_stride)) }
+  for n in 0..count {
+    if pages.walk_length(frame(n + 77)) > 2 { panic("a huge region has a long walk") }
+    if pages.unmap(frame(n + 77)) != frame(n * frame_stride) {
+      panic("a huge region lost page {n}")
+    }
+
+    check_space(pages)
   }
 }
 
