@@ -41,10 +41,9 @@ pub inline fn PageTable.translate(self, address: u64) -> u64? {
 
 // Maps the page that starts at one address to the frame that starts at another.
 pub fn PageTable.map(edit self, page: u64, frame: u64) fails Refusal {
-  tested claim fails
-    == (page % 4096 != 0 or frame % 4096 != 0 or (old self).translate(page) is not none)
-  tested claim if succeeds { @page_count == old @page_count + 1 } else { identical(self, old self) }
-  tested claim if succeeds { @arena_bytes() <= 128 * @page_count }
+  claim fails == (page % 4096 != 0 or frame % 4096 != 0 or (old self).translate(page) is not none)
+  claim if succeeds { @page_count == old @page_count + 1 } else { identical(self, old self) }
+  claim if succeeds { @arena_bytes() <= 128 * @page_count }
 
   check_aligned(page)
   check_aligned(frame)
@@ -64,9 +63,9 @@ pub fn PageTable.map(edit self, page: u64, frame: u64) fails Refusal {
 
 // Unmaps the page that starts at an address. Returns its frame, or none if it wasn't mapped.
 pub fn PageTable.unmap(edit self, page: u64) -> u64? fails Refusal {
-  tested claim fails == (page % 4096 != 0)
-  tested claim if succeeds { result == (old self).translate(page) }
-  tested claim if succeeds and result is not none {
+  claim fails == (page % 4096 != 0)
+  claim if succeeds { result == (old self).translate(page) }
+  claim if succeeds and result is not none {
     @page_count == old @page_count - 1 and @arena_bytes() <= 128 * @page_count
   } else {
     identical(self, old self)
@@ -105,7 +104,7 @@ fn PageTable.remove(edit self, page: u64) {
 
 // Resizes the root if it's due, and keeps the arena within its bound. One repack does both.
 fn PageTable.tidy(edit self) {
-  tested claim not @is_too_large() and @page_count == old @page_count
+  claim not @is_too_large() and @page_count == old @page_count
 
   if @is_too_large() or rebuild.is_due(@arena, @root) {
     @root = rebuild.repack(edit @arena, @root)

@@ -75,6 +75,7 @@ pub fn Entry.list(start: u64, span: Span, width: Width, block: Block, is_packed:
 // Returns the entry for a node whose prefix is taken from this address.
 pub fn Entry.node(address: u64, shift: Bit, width: Width, block: Block) -> Entry {
   require shift >= offset_bits, width >= 1, shift + width <= 64
+  claim result.is_node()
   claim result.shift() == shift and result.width() == width and result.block() == block
   claim agree_from(shift + width, result.tag, address)
   claim (result.start() >> shift) & ((1 << width) - 1) == 0
@@ -199,5 +200,5 @@ pub spec fn agree_from(low: Int, a: u64, b: u64) -> Bool {
 }
 
 spec fn Entry.is_well_formed(self) -> Bool {
-  @shift() >= offset_bits and (@tag >> @shift()) & ((1 << @width()) - 1) == 0
+  @is_node() and @shift() >= offset_bits and (@tag >> @shift()) & ((1 << @width()) - 1) == 0
 }
