@@ -2,8 +2,9 @@
 // more than eight.
 //
 // The low bits of a page's number are its slot. So the slots form a ring, and the list's span can
-// grow at either end without moving anything. A slot holds its frame's number plus one, or else 0.
-// It takes a word, but most machines' frames are low enough for a list to be packed two to a word.
+// grow at either end without moving anything. A slot is 0 at a hole, and otherwise holds its frame
+// plus one. Most machines' frames are low enough for a list to be packed, with two slots in each
+// word, and then a slot holds its frame's number plus one.
 import ./arena { Arena }
 import ./entry { Entry, Shape, Span, Width, offset_bits }
 import ./pool { Pool }
@@ -51,14 +52,17 @@ pub fn count(arena: Arena, list: Entry) -> Int {
 // Returns the frame for an address that's within a list's span, or none at a hole.
 pub inline fn get(arena: Arena, list: Entry, address: u64) -> u64? {
   slot = list.low_bits(address >> offset_bits)
-  value = if list.is_packed() {
-    arena.lists.load(list.cell_of(slot >> 1))[0] >> (32 * (slot & 1)) & half_word
-  } else {
-    arena.lists.load(list.cell_of(slot))[0]
+  if not list.is_packed() {
+    [word] = arena.lists.load(list.cell_of(slot))
+    return if word == 0 { none } else { word - 1 }
   }
 
-  if value == 0 { none } else { (value - 1) << offset_bits }
+  half = arena.lists.load(list.cell_of(slot >> 1))[0] >> half_position(address) & half_word
+  if half == 0 { none } else { (half - 1) << offset_bits }
 }
+
+// The slot's lowest bit would give the same answer, but only once the list's entry had been read.
+fn half_position(address: u64) -> Int { 32 * Int(address >> offset_bits & 1) }
 
 pub fn can_hold(list: Entry, frame: u64) -> Bool { not list.is_packed() or is_low(frame) }
 
@@ -66,7 +70,8 @@ pub fn can_hold(list: Entry, frame: u64) -> Bool { not list.is_packed() or is_lo
 pub inline fn put(edit arena: Arena, list: Entry, page: u64, frame: u64) {
   require can_hold(list, frame)
 
-  set_slot(edit arena, list, page, (frame >> offset_bits) + 1)
+  value = if list.is_packed() { frame >> offset_bits } else { frame }
+  set_slot(edit arena, list, page, value + 1)
   add_to_count(edit arena, list, 1)
 }
 
@@ -80,7 +85,7 @@ inline fn set_slot(edit arena: Arena, list: Entry, page: u64, value: u64) {
   slot = list.low_bits(page >> offset_bits)
   if list.is_packed() {
     cell = list.cell_of(slot >> 1)
-    position = 32 * (slot & 1)
+    position = half_position(page)
     arena.lists.store(cell, [
       arena.lists.load(cell)[0] & ~(half_word << position) | value << position,
     ])
