@@ -86,7 +86,7 @@ pub fn PageTable.unmap(edit self, page: u64) -> u64? fails Refusal {
   frame
 }
 
-// Returns the number of nodes that translating an address reads a slot from.
+// Returns the number of nodes and lists that translating an address reads a slot from.
 pub fn PageTable.walk_length(self, address: u64) -> Int { tree.walk_length(@arena, @root, address) }
 
 // Returns the size of the arena, with its free blocks.
@@ -108,7 +108,7 @@ fn PageTable.tidy(edit self) {
 
   if @is_too_large() or rebuild.is_due(@arena, @root) {
     @root = rebuild.repack(edit @arena, @root)
-    if @is_too_large() { panic("a repacked table takes under 5 cells a page") }
+    if @is_too_large() { panic("a repacked table takes under 80 bytes a page") }
   }
 }
 
