@@ -5,11 +5,12 @@
 - **How large is a page?** The spec doesn't say. It's 4 KiB, and both virtual and physical addresses have 64 bits.
 - **Which fixed multiple?** We chose 128 bytes for each mapped page, and count the arena's free blocks too.
 - **How short is a short walk?** The spec gives no number, and its rule on widening allows no small one: the 27 pages numbered 0, 1, 4, 16 and so on can't be given a node of more than four entries, so one of them is always 26 nodes deep.
+- **May one entry map several pages?** We take it that it may, as a superpage does. A leaf covers adjacent pages, and its guard is the bits that they share. A list of frames counts as a node for the rule on widening. A run has no slots, so that rule doesn't apply to it.
 
 ## Rules that must always hold
 1. A mapped page translates to the frame that I gave it, until I unmap it, whatever happens to other pages.
 2. Every other address faults, even one that's a single guard bit away from a mapped page.
-3. A node widens only when the wider version would be at least half full.
+3. A node or a list widens only when the wider version would be at least half full.
 4. The arena never takes more than 128 bytes for each page that's mapped now, however many were mapped before.
 5. Walks stay short: nodes widen where my pages are dense, and no walk visits a node that has nothing to choose between.
 6. A call that's refused changes nothing.
@@ -19,6 +20,8 @@
 - Mapping a page that's already mapped is refused, even to the same frame. To move a page, unmap it first.
 - Several pages may share a frame. The table keeps no permissions, and doesn't track which frames are in use.
 - If both of `map`'s addresses are misaligned, the refusal names the page.
-- The arena grows as it's needed, so `map` is never refused for lack of room. An empty table's arena takes no bytes.
+- The arena grows as it's needed, so `map` is never refused for lack of room. An empty table's arena takes no bytes. The root's entry isn't in the arena, so a table that's a single run may take none either, and its walks have a length of 0.
 - A node stops widening at 2^31 slots. Further pages go in nodes beneath or beside it.
-- A table's shape, and so its walk lengths and its size, can depend on the order in which pages came and went.
+- A leaf spans less than 16 GiB. A larger dense region goes in a node, and may take an entry for each page.
+- Two leaves that each have a guard share a node of two slots, though four would be half full.
+- A table's shape, and so its walk lengths and its size, can depend on the order in which pages came and went, and on their frames.

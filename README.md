@@ -1,5 +1,5 @@
 # pagetable
-A guarded page table for very sparse 64-bit address spaces, with 4 KiB pages. Each entry has a *guard*, a run of address bits that must match and is then skipped, so there are no empty levels. Nodes widen where pages are dense and narrow as they leave. They all live in a simulated arena, which never takes more than 128 bytes for each mapped page, and usually takes 30 to 50.
+A guarded page table for very sparse 64-bit address spaces, with 4 KiB pages. Each entry has a *guard*, a run of address bits that must match and is then skipped, so there are no empty levels. Nodes widen where pages are dense and narrow as they leave. They all live in a simulated arena, which never takes more than 128 bytes for each mapped page, and usually takes 6 to 30.
 
 Add it to your project with `stet add PATH/TO/THIS/FOLDER sandbox/pagetable`.
 
@@ -23,44 +23,56 @@ fn main() {
 | `map(page, frame)` | Maps a page to a frame, each given by its first address. Fails with `:misaligned` or `:already_mapped`. |
 | `unmap(page)` | Returns the page's frame, or none if it wasn't mapped. Fails with `:misaligned`. |
 | `translate(address)` | Returns the physical address, or none for a fault. |
-| `walk_length(address)` | Says how many nodes that translation reads a slot from. |
+| `walk_length(address)` | Says how many nodes and lists that translation reads a slot from. |
 | `page_count`, `arena_bytes()` | How many pages are mapped, and the arena's size with its free blocks. |
 
 The demo shows a table growing and shrinking: `stet build demo/main.stet -o tmp/demo && tmp/demo`.
 
 ## How it works
 - **Entries** (tree/entry.stet) take 16 bytes. One XOR and two shifts both test the guard and find the slot, so a walk reads one entry at each level.
-- **A node widens** when the wider one would be at least half full, and **narrows** when it's down to a quarter. One with a single child is replaced by that child.
-- **Resizing** (tree/rebuild.stet) builds a subtree again from its pages. A node that was built over n pages then waits for n / 8 maps and unmaps beneath it, so that a few well-placed pages can't keep a large table rebuilding.
-- **The arena** (tree/arena.stet) reuses free blocks, and the table is repacked into a new one whenever it would pass its bound.
+- **Leaves** (tree/leaf.stet) each cover a stretch of adjacent pages, which needn't start at a round address. If the frames are adjacent too, the leaf is a *run*, and its entry is all that it takes. Otherwise it's a *list* (tree/frames.stet), with a slot of 8 bytes for each page, or 4 if its frames are below 16 TiB. Most maps and unmaps change just one leaf, and no node.
+- **A node or a list widens** when the wider one would be at least half full, and **narrows** when it's down to a quarter. A node with a single child is replaced by that child.
+- **Resizing** (tree/rebuild.stet) builds a subtree again from its leaves. A node that was built over n leaves then waits for n / 8 changes to reach it. Likewise, each map and unmap pays for merging four pages into a leaf. So a few well-placed pages can't keep a large table rebuilding.
+- **The arena** (tree/arena.stet, tree/pool.stet) reuses free blocks, and the table is repacked whenever it would pass its bound.
 
 ## Speed
-These are nanoseconds a call with a million pages, on one core of a shared machine. Pages are translated and unmapped in random order, so most of the time goes on cache misses. With 10,000 pages, a translation takes 5 to 25 ns. To measure your own machine, run `stet build bench/main.stet -o tmp/bench && tmp/bench`.
+All times are from one core of a shared machine whose cache was busy, so most of the time goes on waiting for memory. They vary by 2x or more with the machine's load.
+
+load/ plays the life of a sandbox runtime. It maps a 1 GiB heap and 200,000 small objects, translates 20 million addresses while it swaps 200,000 of the objects, and unmaps everything. The time and the peak memory include the caller's own work, and its 3 MB list of objects. To run it, use `stet build load/main.stet -o tmp/load && tmp/load consecutive`.
+
+| Frames | Time | Peak memory | Arena |
+|-|-:|-:|-:|
+| Consecutive | 3.9 s | 14 MB | 6.9 MB |
+| Shuffled within 64 GiB | 5.0 s | 22 MB | 12.3 MB |
+| Scattered over 64 bits | 5.6 s | 34 MB | 17.8 MB |
+| Any of them, with an entry for each page, as this table used to have | 6.4 to 7.8 s | 86 MB | 45.8 MB |
+
+These are nanoseconds a call with a million pages, which are translated and unmapped in random order. Adjacent pages have adjacent frames. With 10,000 pages, a translation takes 2 to 25 ns. To measure your own machine, run `stet build bench/main.stet -o tmp/bench && tmp/bench`.
 
 | Layout | map | translate | unmap | Mean walk | Longest | Bytes a page |
 |-|-:|-:|-:|-:|-:|-:|
-| One dense region | 68 | 55 | 294 | 1.0 | 1 | 33 |
-| Single pages at random | 515 | 136 | 370 | 1.7 | 5 | 41 |
-| Objects of 1 to 8 pages at random | 365 | 245 | 758 | 3.1 | 7 | 41 |
-| Every other address bit zero | 784 | 515 | 1,419 | 10.0 | 10 | 52 |
-| The same objects in a hash table | 57 | 86 | 212 | | | |
+| One dense region | 13 | 2 | 110 | 0.0 | 0 | 0 |
+| Single pages at random | 362 | 100 | 408 | 1.7 | 5 | 29 |
+| Objects of 1 to 8 pages at random | 54 | 26 | 308 | 1.6 | 5 | 6 |
+| Every other address bit zero | 314 | 393 | 995 | 10.0 | 10 | 28 |
+| The same objects in a hash table | 50 | 83 | 133 | | | |
 
-- The times for `map` and `unmap` are averages. The call that rebuilds a million scattered pages takes about 0.1 s.
-- Pages that are placed to defeat widening can force a walk of 26 nodes, or more while nodes are waiting to be rebuilt. Each node uses at least one address bit, so no walk passes 52.
-- The bound is on the arena. The host's list for it may have spare capacity, and a rebuild briefly keeps a list of its pages, at 16 bytes each.
+- The times for `map` and `unmap` are averages. The call that rebuilds a million scattered pages takes about 0.1 s. One that widens or splits a large leaf, or makes the first hole in a run, takes time for each of its pages.
+- Pages that are placed to defeat widening can force a walk of 26 nodes, or more while nodes are waiting to be rebuilt. Each node or list uses at least one address bit, so no walk passes 52.
+- The bound is on the arena. The host's memory for it has spare room, and a rebuild briefly keeps 16 bytes for each leaf, and for each page of a leaf that it splits.
 
 ## What's proved, checked and tested
 **Proved,** for calls that return:
-- A node's entry lets an address through exactly when every bit of its prefix matches, and then picks the slot that the index bits name.
-- A page's entry answers for that page's 4,096 addresses and no others, with the right frame and offset. An empty entry answers for none.
+- A node's entry lets an address through exactly when every bit of its prefix matches, and then picks the slot that the index bits name. The step that a walk takes without a branch does the same.
+- The entry for a page, or for a run that fits in both address spaces, answers for its own addresses and no others, with the right frame and offset. An empty entry answers for none.
 - `map` is refused exactly when an address is misaligned or the page already translates, and `unmap` exactly when its address is misaligned. A refused call changes nothing, and nor does unmapping a page that faults.
 - `unmap` returns what the page translated to, and `translate` never allocates.
 
 **Checked on every call,** with a panic if a bug ever broke it:
-- A node that's been made or resized is at least half full.
+- A node or a list that's been made or resized is at least half full.
 - The arena takes at most 128 bytes for each mapped page.
 
 **Only tested:**
-- The tree holds the right entries in the right slots, so that mapped pages translate and all other addresses fault. It's compared with a plain Map through generated maps and unmaps, and at every address that's one bit from a mapped page.
-- Nodes do widen and narrow, walks are short, and resizing stays rare. test/large.stet tries a million pages in each layout.
+- The tree holds the right entries in the right slots, runs grow and shrink correctly, and lists hold and return the right frames, so that mapped pages translate and all other addresses fault. It's compared with a plain Map through generated maps and unmaps, and at every address that's one bit from a mapped page. test/sandbox.stet compares a checksum of the whole load's answers with the one from the earlier table.
+- Nodes and lists do widen and narrow, walks are short, and resizing stays rare. test/large.stet tries a million pages in each layout.
 - No call panics or loops forever.
