@@ -13,8 +13,11 @@ test "a node may reach the top of the address space" {
 
 test "a step without a branch goes where the plain one does" (address: u64) {
   node = Entry.node(address, each(12, 20, 33), each(1, 2, max_width), each(0, (1 << 46) - 1))
-  stray = address ^ (1 << each(0..64))
-  expect node.step_from(-1, stray) == (node.slot_for(stray).map(slot => node.cell_of(slot)) else -1)
+  for bit in 0..64 {
+    stray = address ^ (1 << bit)
+    expect node.step_from(-1, stray)
+      == (node.slot_for(stray).map(slot => node.cell_of(slot)) else -1)
+  }
 }
 
 test "a step stays at a leaf or an empty entry" (address: u64, span: Span, frame: u64) {
