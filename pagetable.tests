@@ -327,6 +327,14 @@ fn Twins.compare_pages(self) {
   for page, _ in @model { @compare_at(page + 0xfff) }
 }
 
+// The gap between this and the bound is what keeps repacking rare.
+fn Twins.compare_repacked(self) {
+  var repacked = copy self
+  repacked.pages.root = rebuild.repack(edit repacked.pages.arena, repacked.pages.root)
+  expect repacked.pages.arena_bytes() < max(80 * @model.size, 1)
+  repacked.compare_pages()
+}
+
 // Tries every address that's one bit away from a mapped page.
 fn Twins.compare_near_misses(self) {
   for page, _ in @model {
@@ -364,6 +372,7 @@ test "runs of maps and unmaps agree with the model" (steps: Steps, frames: Frame
     }
 
     twins.compare_pages()
+    twins.compare_repacked()
   }
 
   twins.compare_near_misses()
@@ -408,10 +417,40 @@ test "stretches of adjacent pages agree with the model" (seed: u64, frames: Fram
       }
 
       twins.compare_pages()
+      twins.compare_repacked()
     }
   }
 
   twins.compare_near_misses()
+}
+
+// Each object is a list of high frames that's thinned out to just over a quarter, and they're
+// spread so that every node above them is only half full.
+test "the emptiest lists under the emptiest nodes stay within the bound" {
+  var twins = Twins { frames: :scattered }
+  slots = each(4, 8, 16, 64)
+  starts = List.filled_by(32, n => spread_out(n) << 20)
+  for start in starts {
+    for number in numbers_below(slots) { twins.map(start + number * 4096) }
+  }
+
+  for start in starts {
+    for number in 1..slots - slots / 4 { twins.unmap(start + u64(number) * 4096) }
+  }
+
+  lists = audit.check(twins.pages.arena, twins.pages.root).lists
+  expect lists.count(((_, fill)) => fill == audit.Fill { occupied: slots / 4 + 1, slots }) == 32
+  for start in starts {
+    twins.compare_repacked()
+    twins.unmap(start)
+  }
+}
+
+// Puts each bit of a number four places from the next.
+fn spread_out(n: Int) -> u64 {
+  var spread: u64 = 0
+  for bit in 0..6 { spread |= u64((n >> bit) & 1) << (4 * bit + 3) }
+  spread
 }
 
 // A list may have moved or been stretched, and still be the same one.

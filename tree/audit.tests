@@ -12,6 +12,7 @@ pub fn Fill.is_half_full(self) -> Bool { 2 * @occupied >= @slots }
 pub data Totals {
   pages: Int = 0,
   cells: Int = 0,
+  list_cells: Int = 0,
   nodes: Map<(u64, Int, Int), Fill> = Map(),
   lists: List<(Entry, Fill)> = [],
 }
@@ -25,6 +26,10 @@ pub fn slots(tree: Entry) -> Int {
 pub fn check(arena: Arena, root: Entry) -> Totals {
   var totals = Totals {}
   check_entry(arena, root, edit totals)
+
+  // A repack would hide a leaked block from the bound on space, but would come too often.
+  expect arena.nodes.cells_in_use() == totals.cells
+  expect arena.lists.cells_in_use() == totals.list_cells
   totals
 }
 
@@ -87,5 +92,7 @@ fn check_list(arena: Arena, list: Entry, edit totals: Totals) {
   expect list.span() <= list.slot_count() < 4 * occupied
   expect frames.count(arena, list) == occupied
   totals.pages += occupied
+  slots_in_a_cell = if list.is_packed() { 2 } else { 1 }
+  totals.list_cells += list.slot_count() / slots_in_a_cell + Int(list.slot_count() > 8)
   totals.lists.push((list, Fill { occupied, slots: list.slot_count() }))
 }
