@@ -156,7 +156,7 @@ pub fn Pool.allocate(edit self, shape: Shape) -> Block {
   start = block - shape.header_cells()
   spec before = @cells
   @cells[start..start + shape.cells()].fill(zero)
-  prove every other, record in old @ledger { other == block or @cells[other] == before[other] }
+  prove every other, _ in old @ledger { other == block or @cells[other] == before[other] }
   block
 }
 
