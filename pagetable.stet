@@ -5,6 +5,7 @@ pub module
 import ./tree/arena { Arena }
 import ./tree/entry { Entry, empty_entry }
 import ./tree/leaf
+import ./tree/model as models { Model }
 import ./tree/rebuild
 import ./tree/tree
 
@@ -26,10 +27,23 @@ Refusal is Shown {
   }
 }
 
-pub type PageTable { arena: Arena, root: Entry, pub readonly page_count: Size }
+pub type PageTable {
+  arena: Arena,
+  root: Entry,
+  pub readonly page_count: Size,
+  // The frame that each page was given. It doesn't exist as the program runs.
+  model: ProofOnly<Model>,
+}
+
+// The model can't be compared, and needn't be.
+PageTable is Equal {
+  fn equals(self, other: Self) -> Bool {
+    @arena == other.arena and @root == other.root and @page_count == other.page_count
+  }
+}
 
 pub fn PageTable.new() -> PageTable {
-  PageTable { arena: Arena {}, root: empty_entry, page_count: 0 }
+  PageTable { arena: Arena {}, root: empty_entry, page_count: 0, model: proof_only(Model()) }
 }
 
 // Returns the physical address for a virtual one, or none if it faults.
@@ -53,8 +67,9 @@ pub fn PageTable.map(edit self, page: u64, frame: u64) fails Refusal {
   }
 
   @page_count += 1
+  @model = proof_only(@model.with_entry(page >> 12, frame >> 12))
   leaf.earn_allowance(edit @arena, @page_count)
-  if not (spot is some(end) and tree.insert_in_place(edit @arena, end, page, frame)) {
+  if not (spot is some(end) and tree.insert_in_place(edit @arena, end, page, frame, @model)) {
     @insert(page, frame)
   } else if @is_too_large() {
     @tidy()
@@ -76,6 +91,7 @@ pub fn PageTable.unmap(edit self, page: u64) -> u64? fails Refusal {
   frame = try leaf.translate(@arena, spot.entry, page)
 
   @page_count -= 1
+  @model = proof_only(@model.without(page >> 12))
   leaf.earn_allowance(edit @arena, @page_count)
   if not tree.remove_in_place(edit @arena, spot, page) {
     @remove(page)
@@ -93,12 +109,12 @@ pub fn PageTable.walk_length(self, address: u64) -> Int { tree.walk_length(@aren
 pub fn PageTable.arena_bytes(self) -> Int { @arena.bytes() }
 
 fn PageTable.insert(edit self, page: u64, frame: u64) {
-  @root = tree.insert(edit @arena, @root, Entry.page(page, frame))
+  @root = tree.insert(edit @arena, @root, Entry.page(page, frame), @model)
   @tidy()
 }
 
 fn PageTable.remove(edit self, page: u64) {
-  @root = tree.remove(edit @arena, @root, page)
+  @root = tree.remove(edit @arena, @root, page, @model)
   @tidy()
 }
 
@@ -107,7 +123,7 @@ fn PageTable.tidy(edit self) {
   claim not @is_too_large() and @page_count == old @page_count
 
   if @is_too_large() or rebuild.is_due(@arena, @root) {
-    @root = rebuild.repack(edit @arena, @root)
+    @root = rebuild.repack(edit @arena, @root, @model)
     if @is_too_large() { panic("a repacked table takes under 80 bytes a page") }
   }
 }

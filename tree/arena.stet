@@ -1,4 +1,5 @@
 // The simulated memory that a table lives in.
+import ./model { Area }
 import ./pool { Pool }
 
 pub data Arena {
@@ -12,3 +13,13 @@ pub data Arena {
 
 // Returns the arena's size, with its free blocks.
 pub fn Arena.bytes(self) -> Int { @nodes.bytes() + @lists.bytes() }
+
+// Whether every block is as it was, unless it's for some of these pages.
+pub spec fn Arena.keeps_outside(self, before: Arena, area: Area) -> Bool {
+  @nodes.keeps_outside(before.nodes, area) and @lists.keeps_outside(before.lists, area)
+}
+
+// Whether every block that's for some of these pages is as it was.
+pub spec fn Arena.keeps_inside(self, before: Arena, area: Area) -> Bool {
+  @nodes.keeps_inside(before.nodes, area) and @lists.keeps_inside(before.lists, area)
+}

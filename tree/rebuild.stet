@@ -4,6 +4,7 @@ import ./arena { Arena }
 import ./entry { Entry, Width, empty_entry, highest_difference, max_width, offset_bits }
 import ./frames
 import ./leaf
+import ./model as models { Model }
 import ./node { Header }
 import ./pool { Pool }
 
@@ -41,22 +42,22 @@ fn may_widen(tree: Entry, counts: Header) -> Bool {
 }
 
 // Rebuilds a subtree if it's due.
-pub fn resize(edit arena: Arena, tree: Entry) -> Entry {
+pub fn resize(edit arena: Arena, tree: Entry, model: ProofOnly<Model>) -> Entry {
   if not is_due(arena, tree) { return tree }
   var leaves = List<Entry>()
   dismantle(edit arena, tree, edit leaves)
-  build(edit arena, leaves)
+  build(edit arena, leaves, model)
 }
 
 // Rebuilds a whole tree in a new pool of nodes, which leaves none free. The old pool is dropped
 // first. Lists are slow to move, so they only get a new pool if a third of theirs is free.
-pub fn repack(edit arena: Arena, root: Entry) -> Entry {
+pub fn repack(edit arena: Arena, root: Entry, model: ProofOnly<Model>) -> Entry {
   var leaves = List<Entry>()
   leaves.reserve_exact(arena.nodes.cells_in_use())
   dismantle(edit arena, root, edit leaves)
   arena.nodes = Pool.new()
   arena.nodes = Pool.with_room(4 * leaves.size)
-  tree = if leaves.is_empty() { empty_entry } else { build(edit arena, leaves) }
+  tree = if leaves.is_empty() { empty_entry } else { build(edit arena, leaves, model) }
   if not arena.lists.is_wasteful() { return tree }
 
   room = 4 * arena.lists.cells_in_use()
@@ -79,19 +80,19 @@ fn move_lists(edit arena: Arena, from: Pool<1>, tree: Entry) -> Entry {
 }
 
 // Narrows a list that's down to a quarter, by building its pages into whatever suits them now.
-pub fn resize_list(edit arena: Arena, list: Entry) -> Entry {
+pub fn resize_list(edit arena: Arena, list: Entry, model: ProofOnly<Model>) -> Entry {
   if not node.is_sparse(frames.count(arena, list), list.width()) { return list }
-  tight = leaf.tightened(arena, list)
+  tight = leaf.tightened(edit arena, list, model)
   if tight.span() == 1 {
     frame = frames.get(arena, tight, tight.start()) else panic("a tight list starts with a page")
     frames.release(edit arena, tight)
     return Entry.page(tight.start(), frame)
   }
 
-  if leaf.merge(edit arena, [tight]) is some(narrower) { return narrower }
+  if leaf.merge(edit arena, [tight], model) is some(narrower) { return narrower }
   var pages = List<Entry>()
-  leaf.split(edit arena, tight, edit pages)
-  build(edit arena, pages)
+  leaf.split(edit arena, tight, edit pages, model, proof_only(tight.first()))
+  build(edit arena, pages, model)
 }
 
 // Releases a tree's nodes, and lists its leaves in order of address.
@@ -114,25 +115,25 @@ fn dismantle(edit arena: Arena, tree: Entry, edit leaves: List<Entry>) {
 // A node with c children takes at most 2c + 1 cells, which is at most 5(c - 1). The c - 1 of all
 // the nodes add up to one less than the number of leaves, so they take under 5 cells a leaf.
 // allow(may-not-terminate): each call uses up one of a page number's 52 bits, or splits a leaf.
-pub fn build(edit arena: Arena, leaves: [Entry]) -> Entry {
+pub fn build(edit arena: Arena, leaves: [Entry], model: ProofOnly<Model>) -> Entry {
   require not leaves.is_empty()
 
   if leaves.size == 1 { return leaves[0] }
-  if leaf.merge(edit arena, leaves) is some(merged) { return merged }
+  if leaf.merge(edit arena, leaves, model) is some(merged) { return merged }
 
   top = highest_difference(leaves[0].start(), leaves[leaves.size - 1].last_page()) + 1
   width = if is_plain_pair(leaves, top) { 1 } else { widest_half_full(leaves, top) }
   shift = top - width
   if leaves.any(each_leaf => each_leaf.top() > shift) {
-    pieces = split_above(edit arena, leaves, shift)
-    return build(edit arena, pieces)
+    pieces = split_above(edit arena, leaves, shift, model)
+    return build(edit arena, pieces, model)
   }
 
   tree = node.create(edit arena, leaves[0].start(), shift, width, leaves.size / leaves_per_change)
   var start = 0
   for end in 1..=leaves.size {
     if end == leaves.size or leaves[end].start() >> shift != leaves[start].start() >> shift {
-      subtree = build(edit arena, leaves[start..end])
+      subtree = build(edit arena, leaves[start..end], model)
       node.adopt(edit arena, tree, subtree)
       start = end
     }
@@ -143,11 +144,16 @@ pub fn build(edit arena: Arena, leaves: [Entry]) -> Entry {
 }
 
 // Splits each leaf that wouldn't fit in one slot. Its pages can merge again beneath their slots.
-fn split_above(edit arena: Arena, leaves: [Entry], shift: Int) -> List<Entry> {
+fn split_above(
+  edit arena: Arena,
+  leaves: [Entry],
+  shift: Int,
+  model: ProofOnly<Model>,
+) -> List<Entry> {
   var pieces = List<Entry>()
   for whole in leaves {
     if whole.top() > shift {
-      leaf.split(edit arena, whole, edit pieces)
+      leaf.split(edit arena, whole, edit pieces, model, proof_only(leaves[0].first()))
     } else {
       pieces.push(whole)
     }

@@ -4,6 +4,7 @@ import ./arena { Arena }
 import ./entry { Bit, Entry, empty_entry, highest_difference, max_width }
 import ./frames
 import ./leaf
+import ./model as models { Model }
 import ./node
 import ./rebuild
 
@@ -33,9 +34,15 @@ pub inline fn walk(arena: Arena, root: Entry, address: u64) -> Spot? {
 
 // Most pages of an object or a heap only lengthen the leaf where their walk ends, and no node needs
 // to hear of it. This adds a page in that way if it can, and returns whether it did.
-pub inline fn insert_in_place(edit arena: Arena, spot: Spot, page: u64, frame: u64) -> Bool {
+pub inline fn insert_in_place(
+  edit arena: Arena,
+  spot: Spot,
+  page: u64,
+  frame: u64,
+  model: ProofOnly<Model>,
+) -> Bool {
   if not spot.keeps_a_guard(page) { return false }
-  longer = leaf.append(edit arena, spot.entry, page, frame) else return false
+  longer = leaf.append(edit arena, spot.entry, page, frame, model) else return false
   node.store(edit arena, spot.cell, longer)
   true
 }
@@ -73,54 +80,54 @@ pub fn walk_length(arena: Arena, tree: Entry, address: u64) -> Int {
 
 // Adds a page that isn't in the tree yet.
 // allow(may-not-terminate): each level uses up at least one of a page number's 52 bits.
-pub fn insert(edit arena: Arena, tree: Entry, page: Entry) -> Entry {
+pub fn insert(edit arena: Arena, tree: Entry, page: Entry, model: ProofOnly<Model>) -> Entry {
   if tree.is_empty() { return page }
-  if not tree.is_node() { return insert_at_leaf(edit arena, tree, page) }
+  if not tree.is_node() { return insert_at_leaf(edit arena, tree, page, model) }
   slot = tree.slot_for(page.start()) else return insert_beside(edit arena, tree, page)
 
-  below = insert(edit arena, node.child(arena, tree, slot), page)
-  record_change(edit arena, tree, slot, below)
+  below = insert(edit arena, node.child(arena, tree, slot), page, model)
+  record_change(edit arena, tree, slot, below, model)
   tree
 }
 
 // Removes a page that's in the tree.
 // allow(may-not-terminate): each level uses up at least one of a page number's 52 bits.
-pub fn remove(edit arena: Arena, tree: Entry, page: u64) -> Entry {
-  if not tree.is_node() { return remove_at_leaf(edit arena, tree, page) }
+pub fn remove(edit arena: Arena, tree: Entry, page: u64, model: ProofOnly<Model>) -> Entry {
+  if not tree.is_node() { return remove_at_leaf(edit arena, tree, page, model) }
   slot = tree.slot_for(page) else panic("a mapped page matches every guard above it")
 
-  below = remove(edit arena, node.child(arena, tree, slot), page)
-  record_change(edit arena, tree, slot, below)
+  below = remove(edit arena, node.child(arena, tree, slot), page, model)
+  record_change(edit arena, tree, slot, below, model)
   if node.occupied(arena, tree) == 1 { collapse(edit arena, tree) } else { tree }
 }
 
-fn insert_at_leaf(edit arena: Arena, tree: Entry, page: Entry) -> Entry {
+fn insert_at_leaf(edit arena: Arena, tree: Entry, page: Entry, model: ProofOnly<Model>) -> Entry {
   if leaf.is_far(tree, page.start()) { return insert_beside(edit arena, tree, page) }
-  if leaf.add(edit arena, tree, page) is some(longer) { return longer }
+  if leaf.add(edit arena, tree, page, model) is some(longer) { return longer }
 
   both = if page.start() < tree.start() { [page, tree] } else { [tree, page] }
   if highest_difference(tree.start(), page.start()) < tree.top() {
-    return rebuild.build(edit arena, both)
+    return rebuild.build(edit arena, both, model)
   }
 
-  leaf.merge(edit arena, both) else insert_beside(edit arena, tree, page)
+  leaf.merge(edit arena, both, model) else insert_beside(edit arena, tree, page)
 }
 
-fn remove_at_leaf(edit arena: Arena, tree: Entry, page: u64) -> Entry {
+fn remove_at_leaf(edit arena: Arena, tree: Entry, page: u64, model: ProofOnly<Model>) -> Entry {
   if tree.is_list() {
     frames.clear(edit arena, tree, page)
-    return rebuild.resize_list(edit arena, tree)
+    return rebuild.resize_list(edit arena, tree, model)
   }
 
   (before, after) = leaf.around(tree, page)
   if before.is_empty() { return after }
   if after.is_empty() { return before }
-  rebuild.build(edit arena, [before, after])
+  rebuild.build(edit arena, [before, after], model)
 }
 
 // Stores what an edit left in one of a node's slots.
-fn record_change(edit arena: Arena, tree: Entry, slot: Int, below: Entry) {
-  resized = rebuild.resize(edit arena, below)
+fn record_change(edit arena: Arena, tree: Entry, slot: Int, below: Entry, model: ProofOnly<Model>) {
+  resized = rebuild.resize(edit arena, below, model)
   node.set_child(edit arena, tree, slot, resized)
   node.cool(edit arena, tree)
 }

@@ -1,0 +1,106 @@
+// Facts about leaves, and about rows of them.
+part of leaf
+
+pub proof fn answers_as_the_model(lists: Pool<1>, leaf: Entry, model: Model, page: Int) {
+  require maps(lists, leaf, model), leaf.area().has(page)
+  claim frame_in(lists, leaf, page) == model.get(page)
+
+  if leaf.is_list() {
+    ring.has_the_frame(ring_of(lists, leaf), model, leaf.first(), leaf.end(), page)
+  }
+}
+
+proof fn every_slot_agrees(lists: Pool<1>, list: Entry, model: Model) {
+  require list.is_list(), maps(lists, list, model)
+  claim every page in list.first()..list.end() {
+    frame_of(lists, list, page) == model.get(page)
+  } by {
+    answers_as_the_model(lists, list, model, page)
+  }
+}
+
+// A leaf depends only on its own pages and its own block.
+pub proof fn still_maps(before: Pool<1>, after: Pool<1>, leaf: Entry, was: Model, now: Model) {
+  require maps(before, leaf, was),
+    agree(was, now, leaf.area()),
+    after.keeps_inside(before, leaf.area())
+  claim maps(after, leaf, now) and is_sound(after, leaf, now) == is_sound(before, leaf, was)
+
+  if leaf.is_list() {
+    ring.ignores_other_pages(ring_of(before, leaf), was, now, leaf.first(), leaf.end())
+  }
+}
+
+pub proof fn counts_its_pages(lists: Pool<1>, leaf: Entry, model: Model) {
+  require maps(lists, leaf, model)
+  claim mapped(model, leaf.first(), leaf.end())
+    == if leaf.is_list() { filled(ring_of(lists, leaf)) } else { leaf.span() }
+
+  if leaf.is_list() {
+    ring.counts_its_pages(ring_of(lists, leaf), model, leaf.first(), leaf.end())
+  } else {
+    models.mapped_is_all_if_full(model, leaf.first(), leaf.end())
+  }
+}
+
+pub proof fn is_in_order(leaves: [Entry], model: Model, a: Int, b: Int) {
+  require is_row(leaves, model), 0 <= a <= b < leaves.size
+  claim leaves[a].is_valid_leaf() and leaves[b].is_valid_leaf()
+  claim a == b or leaves[a].end() <= leaves[b].first()
+  decreases b - a
+
+  unfold is_row(leaves, model)
+  if a < b { is_in_order(leaves, model, a, b - 1) }
+}
+
+pub proof fn has_a_gap_before(leaves: [Entry], model: Model, at: Int) {
+  require is_row(leaves, model), 0 <= at < leaves.size
+  claim leaves[0].first() <= reached(leaves, at) <= leaves[at].first()
+  claim is_vacant(model, reached(leaves, at), leaves[at].first())
+
+  unfold is_row(leaves, model)
+  if at > 0 { is_in_order(leaves, model, 0, at - 1) }
+}
+
+proof fn counts_the_next(leaves: [Entry], model: Model, at: Int) {
+  require is_row(leaves, model), 0 <= at < leaves.size
+  claim mapped(model, leaves[0].first(), leaves[at].end())
+    == mapped(model, leaves[0].first(), reached(leaves, at))
+      + mapped(model, leaves[at].first(), leaves[at].end())
+
+  has_a_gap_before(leaves, model, at)
+  is_in_order(leaves, model, at, at)
+  models.mapped_splits(model, leaves[0].first(), reached(leaves, at), leaves[at].end())
+  models.mapped_in_part(leaves[at].area(), model, Area {
+    first: reached(leaves, at),
+    end: leaves[at].end(),
+  })
+}
+
+pub proof fn two_make_a_row(lower: Entry, upper: Entry, model: Model) {
+  require lower.is_valid_leaf(), upper.is_valid_leaf(), lower.end() <= upper.first()
+  require is_vacant(model, lower.end(), upper.first())
+  claim is_row([lower, upper], model)
+}
+
+pub proof fn covers_a_gap(leaves: [Entry], model: Model, first: Int, end: Int, further: Int) {
+  require covers(leaves, model, Area { first, end }), end <= further, is_vacant(model, end, further)
+  claim covers(leaves, model, Area { first, end: further })
+}
+
+pub proof fn covers_one_more(leaves: [Entry], next: Entry, model: Model, first: Int) {
+  require covers(leaves, model, Area { first, end: next.first() }), next.is_valid_leaf()
+  claim covers(leaves + [next], model, Area { first, end: next.end() })
+
+  unfold is_row(leaves, model)
+  unfold is_row(leaves + [next], model)
+}
+
+proof fn runs_join(lists: Pool<1>, leaves: [Entry], model: Model, last: Int) {
+  require all_map(lists, leaves, model), are_one_run(leaves), 0 <= last < leaves.size
+  claim leaves[last].frame() - leaves[last].first() == leaves[0].frame() - leaves[0].first()
+  claim is_run(model, leaves[0].first(), leaves[last].end(), leaves[0].frame())
+  decreases last
+
+  if last > 0 { runs_join(lists, leaves, model, last - 1) }
+}
