@@ -43,7 +43,7 @@ pub inline fn insert_in_place(
 ) -> Bool {
   if not spot.keeps_a_guard(page) { return false }
   longer = leaf.append(edit arena, spot.entry, page, frame, model) else return false
-  node.store(edit arena, spot.cell, longer)
+  node.store(edit arena, spot.cell, longer, proof_only(spot.parent))
   true
 }
 
@@ -57,7 +57,7 @@ pub inline fn remove_in_place(edit arena: Arena, spot: Spot, page: u64) -> Bool 
 
   shorter = leaf.trimmed(spot.entry, page) else return false
   if not spot.keeps_a_guard(spot.entry.last_page()) { return false }
-  node.store(edit arena, spot.cell, shorter)
+  node.store(edit arena, spot.cell, shorter, proof_only(spot.parent))
   true
 }
 
