@@ -5,7 +5,7 @@ pub module
 import ./tree/arena { Arena }
 import ./tree/entry { Entry, empty_entry }
 import ./tree/leaf
-import ./tree/model as models { Model }
+import ./tree/model as models { Model, everywhere }
 import ./tree/rebuild
 import ./tree/tree
 
@@ -109,12 +109,12 @@ pub fn PageTable.walk_length(self, address: u64) -> Int { tree.walk_length(@aren
 pub fn PageTable.arena_bytes(self) -> Int { @arena.bytes() }
 
 fn PageTable.insert(edit self, page: u64, frame: u64) {
-  @root = tree.insert(edit @arena, @root, Entry.page(page, frame), @model)
+  @root = tree.insert(edit @arena, @root, Entry.page(page, frame), @model, proof_only(everywhere()))
   @tidy()
 }
 
 fn PageTable.remove(edit self, page: u64) {
-  @root = tree.remove(edit @arena, @root, page, @model)
+  @root = tree.remove(edit @arena, @root, page, @model, proof_only(everywhere()))
   @tidy()
 }
 
@@ -123,7 +123,7 @@ fn PageTable.tidy(edit self) {
   claim not @is_too_large() and @page_count == old @page_count
 
   if @is_too_large() or rebuild.is_due(@arena, @root) {
-    @root = rebuild.repack(edit @arena, @root, @model)
+    @root = rebuild.repack(edit @arena, @root, @page_count, @model)
     if @is_too_large() { panic("a repacked table takes under 80 bytes a page") }
   }
 }

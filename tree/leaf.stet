@@ -446,6 +446,9 @@ pub spec fn is_part(piece: Entry, run: Entry, first: Int, end: Int) -> Bool {
 // Whether these leaves are in order, with nothing mapped between them.
 pub spec fn is_row(leaves: [Entry], model: Model) -> Bool {
   opaque
+
+  claim if leaves.size == 0 { result }
+
   (every leaf in leaves { leaf.is_valid_leaf() }) and every at in 1..leaves.size {
     leaves[at - 1].end() <= leaves[at].first()
       and is_vacant(model, leaves[at - 1].end(), leaves[at].first())

@@ -54,6 +54,13 @@ pub proof fn around_is_aligned(page: Int, bits: Int) {
   }
 }
 
+pub proof fn everywhere_is_aligned() {
+  claim everywhere().is_aligned()
+
+  around_is_aligned(0, 52)
+  unfold around(0, 52)
+}
+
 pub proof fn around_shares_a_prefix(page: Int, other: Int, bits: Int) {
   require page >= 0, other >= 0, 0 <= bits <= 52
   claim around(page, bits).has(other) == (page >> bits == other >> bits) by {

@@ -68,20 +68,20 @@ pub spec fn is_empty_from(nodes: Pool<2>, parent: Entry, first: Int) -> Bool {
   every slot in first..parent.slot_count() { child_of(nodes, parent, slot).is_empty() }
 }
 
-// Whether nothing has changed but one of a node's slots, what's beneath that, and the node's
-// header.
-pub spec fn edits_slot(before: Arena, after: Arena, parent: Entry, slot: Int) -> Bool {
+// Whether nothing has changed but a node's header, some of its slots, and what's beneath those.
+pub spec fn edits_slots(before: Arena, after: Arena, parent: Entry, first: Int, end: Int) -> Bool {
+  area = Area { first: parent.slot_first(first), end: parent.slot_first(end) }
   is_live(before.nodes, parent)
     and is_live(after.nodes, parent)
-    and 0 <= slot < parent.slot_count()
-    and (every other in 0..parent.slot_count() {
-      other == slot or child_of(after.nodes, parent, other) == child_of(before.nodes, parent, other)
+    and (every slot in 0..parent.slot_count() {
+      first <= slot < end
+        or child_of(after.nodes, parent, slot) == child_of(before.nodes, parent, slot)
     })
-    and after.lists.keeps_outside(before.lists, parent.slot_area(slot))
+    and after.lists.keeps_outside(before.lists, area)
     and every block: Int {
       if block != parent.block()
           and before.nodes.held(block) is some(held)
-          and not parent.slot_area(slot).contains(held.owner) {
+          and not area.contains(held.owner) {
         after.nodes.held(block) == held
       }
     }

@@ -94,13 +94,16 @@ pub proof fn keeps_its_children(
 }
 
 proof fn spares_a_sibling(before: Arena, after: Arena, parent: Entry, slot: Int, other: Int) {
-  require edits_slot(before, after, parent, slot), 0 <= other < parent.slot_count(), other != slot
+  require 0 <= slot < parent.slot_count(),
+    edits_slots(before, after, parent, slot, slot + 1),
+    0 <= other < parent.slot_count(),
+    other != slot
   claim after.keeps_inside(before, parent.slot_area(other))
   claim child_of(after.nodes, parent, other) == child_of(before.nodes, parent, other)
 }
 
 // An edit to one slot leaves the others right.
-pub proof fn sets_one_child(
+proof fn sets_one_child(
   before: Arena,
   after: Arena,
   parent: Entry,
@@ -110,7 +113,9 @@ pub proof fn sets_one_child(
   count: Int,
 ) {
   require has_children(before, parent, was, count), slot <= count <= parent.slot_count()
-  require edits_slot(before, after, parent, slot), agree_outside(was, now, parent.slot_area(slot))
+  require 0 <= slot < parent.slot_count(),
+    edits_slots(before, after, parent, slot, slot + 1),
+    agree_outside(was, now, parent.slot_area(slot))
   require holds(after, child_of(after.nodes, parent, slot), now, parent.slot_area(slot))
   claim has_children(after, parent, now, max(count, slot + 1))
 
@@ -150,4 +155,65 @@ pub proof fn skips_vacant_slots(
 
   unfold children_hold(arena.nodes, arena.lists, parent, model, count)
   unfold children_hold(arena.nodes, arena.lists, parent, model, further)
+}
+
+// Once an edit has left the right subtree for a slot, storing it there is all that it takes.
+pub proof fn becomes_a_child(
+  before: Arena,
+  edited: Arena,
+  after: Arena,
+  parent: Entry,
+  slot: Int,
+  below: Entry,
+  was: Model,
+  now: Model,
+  count: Int,
+) {
+  require is_live(before.nodes, parent), has_children(before, parent, was, count)
+  require 0 <= slot <= count <= parent.slot_count(), slot < parent.slot_count()
+  require edited.keeps_outside(before, parent.slot_area(slot)),
+    agree_outside(was, now, parent.slot_area(slot))
+  require holds(edited, below, now, parent.slot_area(slot))
+  require is_live(after.nodes, parent),
+    node.sets_child(edited.nodes, after.nodes, parent, slot, below),
+    identical(after.lists, edited.lists)
+  claim has_children(after, parent, now, max(count, slot + 1))
+    and edits_slots(before, after, parent, slot, slot + 1)
+  claim occupancy(after.nodes, parent)
+    == occupancy(before.nodes, parent)
+      + Int(child_of(before.nodes, parent, slot).is_empty())
+      - Int(below.is_empty())
+
+  spares_its_parent(before, edited, parent, slot)
+  still_holds(edited, after, below, now, now, parent.slot_area(slot))
+  sets_one_child(before, after, parent, was, now, slot, count)
+}
+
+pub proof fn spares_its_parent(before: Arena, after: Arena, parent: Entry, slot: Int) {
+  require is_live(before.nodes, parent),
+    0 <= slot < parent.slot_count(),
+    after.keeps_outside(before, parent.slot_area(slot))
+  claim not parent.slot_area(slot).contains(parent.area())
+  claim after.nodes.held(parent.block()) == before.nodes.held(parent.block())
+}
+
+pub proof fn starts_in_its_slot(
+  arena: Arena,
+  parent: Entry,
+  slot: Int,
+  below: Entry,
+  model: Model,
+) {
+  require parent.is_valid_node(), 0 <= slot < parent.slot_count()
+  require holds(arena, below, model, parent.slot_area(slot)), not below.is_empty()
+  claim parent.area().has(below.first()) and node.slot_of(parent, below.start()) == slot
+
+  prove below.first() < below.end()
+
+  entry.slot_for_finds_the_area(parent, below.start())
+}
+
+pub proof fn has_no_children(nodes: Pool<2>, parent: Entry) {
+  require is_live(nodes, parent), is_empty_from(nodes, parent, 0)
+  claim occupancy(nodes, parent) == 0
 }
