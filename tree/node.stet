@@ -173,13 +173,6 @@ pub fn is_half_full(occupied: Int, width: Width) -> Bool { 2 * occupied >= 1 << 
 // Narrowing waits for a quarter, so that a node that has just widened isn't close to it.
 pub fn is_sparse(occupied: Int, width: Width) -> Bool { 4 * occupied <= 1 << width }
 
-// Every node goes through this once it's been made and filled.
-pub fn check_half_full(arena: Arena, node: Entry) {
-  if not is_half_full(occupied(arena, node), node.width()) {
-    panic("a new node is at least half full")
-  }
-}
-
 // Returns the entries in a node's slots.
 pub spec fn children_of(nodes: Pool<2>, node: Entry) -> List<Entry> {
   held = nodes.held(node.block()) else return []

@@ -3,10 +3,13 @@
 import ./arena { Arena }
 import ./entry { Bit, Entry, empty_entry, highest_difference, max_width }
 import ./frames
-import ./leaf
-import ./model as models { Area, Model }
-import ./node
+import ./leaf { is_page }
+import ./model as models { Area, Model, around }
+import ./node { child_of, is_live, occupancy }
 import ./rebuild
+import ./subtree { has_children, holds, is_tree }
+
+part proofs/tree
 
 // Where a walk ends: at a leaf or an empty entry, which is the root or else is in a node's slot.
 pub data Spot { entry: Entry, parent: Entry, cell: Int }
@@ -78,7 +81,7 @@ pub fn walk_length(arena: Arena, tree: Entry, address: u64) -> Int {
   1 + walk_length(arena, node.child(arena, tree, slot), address)
 }
 
-// Adds a page that isn't in the tree yet.
+// Adds a page that isn't in the tree yet. Here and below, the model is the one that has the page.
 // allow(may-not-terminate): each level uses up at least one of a page number's 52 bits.
 pub fn insert(
   edit arena: Arena,
@@ -87,13 +90,32 @@ pub fn insert(
   model: ProofOnly<Model>,
   area: ProofOnly<Area>,
 ) -> Entry {
+  proved require holds(arena, tree, model.without(page.first()), area)
+  proved require is_page(page, model), area.has(page.first()), area.is_aligned()
+  claim holds(arena, result, model, area)
+    and not result.is_empty()
+    and arena.keeps_outside(old arena, area)
+
   if tree.is_empty() { return page }
   if not tree.is_node() { return insert_at_leaf(edit arena, tree, page, model, area) }
-  slot = tree.slot_for(page.start()) else return insert_beside(edit arena, tree, page)
+  proof misses_just_outside(tree, page.start())
+  slot = tree.slot_for(page.start()) else return insert_beside(edit arena, tree, page, model, area)
 
+  proof subtree.goes_down(arena, tree, model.without(page.first()), slot)
   below =
     insert(edit arena, node.child(arena, tree, slot), page, model, proof_only(tree.slot_area(slot)))
+  spec edited = arena
+  proof subtree.spares_its_parent(old arena, edited, tree, slot)
   record_change(edit arena, tree, slot, below, model)
+  proof subtree.keeps_the_rest(
+    old arena,
+    edited,
+    arena,
+    tree,
+    model.without(page.first()),
+    model,
+    slot,
+  )
   tree
 }
 
@@ -106,13 +128,26 @@ pub fn remove(
   model: ProofOnly<Model>,
   area: ProofOnly<Area>,
 ) -> Entry {
+  proved require holds(arena, tree, model, area),
+    page % 4096 == 0,
+    model.get(page >> 12) is not none
+  proved require area.has(page >> 12), area.is_aligned()
+  claim holds(arena, result, model.without(page >> 12), area)
+    and arena.keeps_outside(old arena, area)
+
   if not tree.is_node() { return remove_at_leaf(edit arena, tree, page, model, area) }
+  proof entry.slot_for_finds_the_area(tree, page)
   slot = tree.slot_for(page) else panic("a mapped page matches every guard above it")
 
+  spec fewer = model.without(page >> 12)
+  proof subtree.goes_down(arena, tree, model, slot)
   below =
     remove(edit arena, node.child(arena, tree, slot), page, model, proof_only(tree.slot_area(slot)))
-  record_change(edit arena, tree, slot, below, model)
-  if node.occupied(arena, tree) == 1 { collapse(edit arena, tree) } else { tree }
+  spec edited = arena
+  proof subtree.spares_its_parent(old arena, edited, tree, slot)
+  record_change(edit arena, tree, slot, below, proof_only(fewer))
+  proof subtree.keeps_the_rest(old arena, edited, arena, tree, model, fewer, slot)
+  if node.occupied(arena, tree) == 1 { collapse(edit arena, tree, proof_only(fewer)) } else { tree }
 }
 
 fn insert_at_leaf(
@@ -122,15 +157,25 @@ fn insert_at_leaf(
   model: ProofOnly<Model>,
   area: ProofOnly<Area>,
 ) -> Entry {
-  if leaf.is_far(tree, page.start()) { return insert_beside(edit arena, tree, page) }
+  proved require holds(arena, tree, model.without(page.first()), area),
+    not tree.is_empty(),
+    not tree.is_node()
+  proved require is_page(page, model), area.has(page.first()), area.is_aligned()
+  claim holds(arena, result, model, area)
+    and not result.is_empty()
+    and arena.keeps_outside(old arena, area)
+
+  if leaf.is_far(tree, page.start()) { return insert_beside(edit arena, tree, page, model, area) }
   if leaf.add(edit arena, tree, page, model) is some(longer) { return longer }
 
   both = if page.start() < tree.start() { [page, tree] } else { [tree, page] }
+  proof leaf.still_maps(arena.lists, arena.lists, tree, model.without(page.first()), model)
+  proof leaf.two_make_a_row(both[0], both[1], model)
   if highest_difference(tree.start(), page.start()) < tree.top() {
     return rebuild.build(edit arena, both, model, area)
   }
 
-  leaf.merge(edit arena, both, model) else insert_beside(edit arena, tree, page)
+  leaf.merge(edit arena, both, model) else insert_beside(edit arena, tree, page, model, area)
 }
 
 fn remove_at_leaf(
@@ -140,68 +185,203 @@ fn remove_at_leaf(
   model: ProofOnly<Model>,
   area: ProofOnly<Area>,
 ) -> Entry {
+  proved require holds(arena, tree, model, area),
+    page % 4096 == 0,
+    model.get(page >> 12) is not none
+  proved require area.has(page >> 12), area.is_aligned(), not tree.is_node()
+  claim holds(arena, result, model.without(page >> 12), area)
+    and arena.keeps_outside(old arena, area)
+
+  spec fewer = model.without(page >> 12)
   if tree.is_list() {
-    frames.clear(edit arena, tree, page)
-    return rebuild.resize_list(edit arena, tree, model, area)
+    leaf.clear(edit arena, tree, page, model)
+    return rebuild.resize_list(edit arena, tree, proof_only(fewer), area)
   }
 
   (before, after) = leaf.around(tree, page)
   if before.is_empty() { return after }
   if after.is_empty() { return before }
-  rebuild.build(edit arena, [before, after], model, area)
+  proof leaf.two_make_a_row(before, after, fewer)
+  rebuild.build(edit arena, [before, after], proof_only(fewer), area)
 }
 
 // Stores what an edit left in one of a node's slots.
 fn record_change(edit arena: Arena, tree: Entry, slot: Int, below: Entry, model: ProofOnly<Model>) {
+  proved require is_live(arena.nodes, tree),
+    0 <= slot < tree.slot_count(),
+    holds(arena, below, model, tree.slot_area(slot))
+  claim holds(arena, child_of(arena.nodes, tree, slot), model, tree.slot_area(slot))
+  claim subtree.edits_slots(old arena, arena, tree, slot, slot + 1)
+  claim occupancy(arena.nodes, tree) >= occupancy(old arena.nodes, tree) - Int(below.is_empty())
+
+  proof entry.slot_is_around(tree, slot, tree.slot_first(slot))
   resized = rebuild.resize(edit arena, below, model, proof_only(tree.slot_area(slot)))
+  spec edited = arena
+  proof subtree.spares_its_parent(old arena, edited, tree, slot)
   node.set_child(edit arena, tree, slot, resized)
   node.cool(edit arena, tree)
+  proof subtree.still_holds(edited, arena, resized, model, model, tree.slot_area(slot))
 }
 
 // Replaces a node with its only child, whose guard then covers the node's bits too.
-fn collapse(edit arena: Arena, tree: Entry) -> Entry {
+fn collapse(edit arena: Arena, tree: Entry, model: ProofOnly<Model>) -> Entry {
+  proved require is_live(arena.nodes, tree),
+    has_children(arena, tree, model, tree.slot_count()),
+    occupancy(arena.nodes, tree) == 1
+  claim holds(arena, result, model, tree.area()) and arena.keeps_outside(old arena, tree.area())
+
   var slot = 0
-  while node.child(arena, tree, slot).is_empty() { slot += 1 }
+  while node.child(arena, tree, slot).is_empty() {
+    invariant 0 <= slot < tree.slot_count()
+      and node.filled(node.children_of(arena.nodes, tree)[..slot]) == 0
+
+    slot += 1
+  }
+
   survivor = node.child(arena, tree, slot)
+  proof is_its_only_child(arena, tree, model, slot)
   node.release(edit arena, tree)
+  proof subtree.still_holds(old arena, arena, survivor, model, model, tree.slot_area(slot))
   survivor
 }
 
 // Adds a page that doesn't match a tree's guard.
-fn insert_beside(edit arena: Arena, tree: Entry, page: Entry) -> Entry {
+fn insert_beside(
+  edit arena: Arena,
+  tree: Entry,
+  page: Entry,
+  model: ProofOnly<Model>,
+  area: ProofOnly<Area>,
+) -> Entry {
+  proved require holds(arena, tree, model.without(page.first()), area), not tree.is_empty()
+  proved require is_page(page, model), area.has(page.first()), area.is_aligned()
+  proved require tree.start() != page.start(),
+    highest_difference(tree.start(), page.start()) >= tree.top()
+  claim holds(arena, result, model, area) and arena.keeps_outside(old arena, area)
+
+  // Apart from a rebuild, this is the only way that a node is made.
+  claim result.is_node() and 2 * occupancy(arena.nodes, result) >= result.slot_count()
+
+  spec fewer = model.without(page.first())
   bit = highest_difference(tree.start(), page.start())
+  proof parts_at(tree, page, area, bit)
   can_widen = tree.is_node()
     and bit == tree.top()
     and tree.width() < max_width
     and node.is_half_full(node.occupied(arena, tree) + 1, tree.width() + 1)
 
   parent = if can_widen {
-    widen_upward(edit arena, tree)
+    widen_upward(edit arena, tree, proof_only(fewer))
   } else {
-    split_guard(edit arena, tree, bit)
+    split_guard(edit arena, tree, bit, proof_only(fewer))
   }
 
+  spec made = arena
+  spec slot = node.slot_of(parent, page.start())
+  proof entry.slot_for_finds_the_area(parent, page.start())
+  proof subtree.has_the_child(made, parent, fewer, parent.slot_count(), slot)
+  prove child_of(made.nodes, parent, slot).is_empty()
   node.adopt(edit arena, parent, page)
-  node.check_half_full(arena, parent)
+  proof subtree.becomes_a_child(
+    made,
+    made,
+    arena,
+    parent,
+    slot,
+    page,
+    fewer,
+    model,
+    parent.slot_count(),
+  )
+  proof subtree.is_its_children(arena, parent, model)
   parent
 }
 
 // Turns the last bit of a node's guard into an index bit. That leaves the children as they are, so
 // unlike a rebuild it needn't wait for the node to cool down.
-fn widen_upward(edit arena: Arena, tree: Entry) -> Entry {
+fn widen_upward(edit arena: Arena, tree: Entry, model: ProofOnly<Model>) -> Entry {
+  proved require tree.is_node(),
+    tree.top() < 64,
+    holds(arena, tree, model, around(tree.first(), tree.top() - 11))
+  claim is_fork(arena, result, model, tree.first(), tree.top())
+    and arena.keeps_outside(old arena, result.area())
+  claim result.width() == tree.width() + 1
+    and occupancy(arena.nodes, result) == occupancy(old arena.nodes, tree)
+
   cooldown = node.cooldown(arena, tree)
   wider = node.create(edit arena, tree.start(), tree.shift(), tree.width() + 1, cooldown)
-  for slot in 0..tree.slot_count() {
-    child = node.child(arena, tree, slot)
-    if not child.is_empty() { node.adopt(edit arena, wider, child) }
+  spec offset = node.slot_of(wider, tree.start())
+  spec made = arena
+  proof {
+    is_one_half(tree, wider)
+    subtree.has_no_children(arena.nodes, wider)
+    subtree.skips_vacant_slots(arena, wider, model, 0, offset)
   }
 
+  for slot in 0..tree.slot_count() {
+    invariant is_live(arena.nodes, wider) and has_children(arena, wider, model, offset + slot)
+    invariant arena.nodes.keeps_all_but(old arena.nodes, wider.block())
+    invariant every other in 0..wider.slot_count() {
+      offset <= other < offset + slot or child_of(arena.nodes, wider, other).is_empty()
+    }
+
+    invariant occupancy(arena.nodes, wider)
+      == node.filled(node.children_of(old arena.nodes, tree)[..slot])
+
+    child = node.child(arena, tree, slot)
+    spec before = arena
+    proof {
+      entry.parts_add(wider.first(), tree.shift(), offset, slot)
+      entry.parts_add(wider.first(), tree.shift(), offset, slot + 1)
+      subtree.goes_down(old arena, tree, model, slot)
+      subtree.still_holds(old arena, arena, child, model, model, tree.slot_area(slot))
+    }
+
+    if not child.is_empty() {
+      proof subtree.starts_in_its_slot(arena, wider, offset + slot, child, model)
+      node.adopt(edit arena, wider, child)
+      proof subtree.becomes_a_child(
+        before,
+        before,
+        arena,
+        wider,
+        offset + slot,
+        child,
+        model,
+        model,
+        offset + slot,
+      )
+    }
+
+    proof {
+      if child.is_empty() {
+        subtree.skips_vacant_slots(arena, wider, model, offset + slot, offset + slot + 1)
+      }
+    }
+  }
+
+  proof subtree.skips_vacant_slots(
+    arena,
+    wider,
+    model,
+    offset + tree.slot_count(),
+    wider.slot_count(),
+  )
+  spec filled = arena
   node.release(edit arena, tree)
+  proof subtree.keeps_its_children(filled, arena, wider, model, wider.slot_count())
   wider
 }
 
 // Returns a new node above a tree, whose index begins at this bit of the tree's guard.
-fn split_guard(edit arena: Arena, tree: Entry, bit: Bit) -> Entry {
+fn split_guard(edit arena: Arena, tree: Entry, bit: Bit, model: ProofOnly<Model>) -> Entry {
+  proved require not tree.is_empty(),
+    bit >= max(tree.top(), 12),
+    holds(arena, tree, model, around(tree.first(), bit - 11))
+  claim is_fork(arena, result, model, tree.first(), bit)
+    and arena.keeps_outside(old arena, result.area())
+  claim result.width() <= 2 and occupancy(arena.nodes, result) == 1
+
   // Two children make four slots half full, so the node takes a second bit if the guard has one.
   // Two leaves would gain nothing from that.
   shift = if tree.is_node() { max(bit - 1, tree.top()) } else { bit }
@@ -209,6 +389,33 @@ fn split_guard(edit arena: Arena, tree: Entry, bit: Bit) -> Entry {
   // Rebuilding the new node would rebuild the old tree too, so it has to wait just as long.
   cooldown = node.cooldown(arena, tree)
   fork = node.create(edit arena, tree.start(), shift, bit + 1 - shift, cooldown)
+  spec slot = node.slot_of(fork, tree.start())
+  spec made = arena
+  proof {
+    entry.slot_for_finds_the_area(fork, tree.start())
+    entry.slot_is_around(fork, slot, tree.first())
+    is_within_its_prefix(tree, shift)
+    models.around_nests(tree.first(), shift - 12, bit - 12)
+    subtree.has_no_children(arena.nodes, fork)
+    subtree.skips_vacant_slots(arena, fork, model, 0, slot)
+    subtree.still_holds(old arena, arena, tree, model, model, fork.slot_area(slot))
+  }
+
   node.adopt(edit arena, fork, tree)
+  proof subtree.becomes_a_child(made, made, arena, fork, slot, tree, model, model, slot)
+  proof subtree.skips_vacant_slots(arena, fork, model, slot + 1, fork.slot_count())
   fork
+}
+
+// Whether a node's index begins at this bit, and its children are all in the same half as `first`.
+spec fn is_fork(arena: Arena, fork: Entry, model: Model, first: Int, bit: Int) -> Bool {
+  first >= 0
+    and bit >= 12
+    and is_live(arena.nodes, fork)
+    and fork.area() == around(first, bit - 11)
+    and has_children(arena, fork, model, fork.slot_count())
+    and every slot in 0..fork.slot_count() {
+      child_of(arena.nodes, fork, slot).is_empty()
+        or around(first, bit - 12).contains(fork.slot_area(slot))
+    }
 }

@@ -189,6 +189,34 @@ pub proof fn becomes_a_child(
   sets_one_child(before, after, parent, was, now, slot, count)
 }
 
+// A node is still right after an edit beneath one slot, and another that stores the result there,
+// unless that leaves it with one child.
+pub proof fn keeps_the_rest(
+  before: Arena,
+  edited: Arena,
+  after: Arena,
+  parent: Entry,
+  was: Model,
+  now: Model,
+  slot: Int,
+) {
+  require parent.is_node(),
+    is_tree(before.nodes, before.lists, parent, was),
+    0 <= slot < parent.slot_count()
+  require edited.keeps_outside(before, parent.slot_area(slot)),
+    edits_slots(edited, after, parent, slot, slot + 1)
+  require agree_outside(was, now, parent.slot_area(slot))
+  require holds(after, child_of(after.nodes, parent, slot), now, parent.slot_area(slot))
+  claim has_children(after, parent, now, parent.slot_count())
+    and after.keeps_outside(before, parent.area())
+  claim is_tree(after.nodes, after.lists, parent, now) == (occupancy(after.nodes, parent) >= 2)
+
+  is_its_children(before, parent, was)
+  spares_its_parent(before, edited, parent, slot)
+  sets_one_child(before, after, parent, was, now, slot, parent.slot_count())
+  is_its_children(after, parent, now)
+}
+
 pub proof fn spares_its_parent(before: Arena, after: Arena, parent: Entry, slot: Int) {
   require is_live(before.nodes, parent),
     0 <= slot < parent.slot_count(),
