@@ -23,3 +23,7 @@ pub spec fn Arena.keeps_outside(self, before: Arena, area: Area) -> Bool {
 pub spec fn Arena.keeps_inside(self, before: Arena, area: Area) -> Bool {
   @nodes.keeps_inside(before.nodes, area) and @lists.keeps_inside(before.lists, area)
 }
+
+pub spec fn Arena.has_the_blocks_of(self, other: Arena) -> Bool {
+  identical(@nodes, other.nodes) and identical(@lists, other.lists)
+}

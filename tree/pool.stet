@@ -39,6 +39,9 @@ pub spec fn Pool.held(self, block: Int) -> Held<words>? {
   opaque
 
   claim if result is some(held) { held.slots.size == 1 << held.shape.width }
+  claim if result is some(held) {
+    held.shape.header_cells() <= block <= @cells.size - held.slots.size
+  }
 
   record = try @ledger.get(block)
   if record.is_free { return none }

@@ -4,8 +4,9 @@ import ./arena { Arena }
 import ./entry { Bit, Entry, empty_entry, highest_difference, max_width }
 import ./frames
 import ./leaf { is_page }
-import ./model as models { Area, Model, around }
+import ./model as models { Area, Model, around, everywhere }
 import ./node { child_of, is_live, occupancy }
+import ./pool { Pool }
 import ./rebuild
 import ./subtree { has_children, holds, is_tree }
 
@@ -15,24 +16,59 @@ part proofs/tree
 pub data Spot { entry: Entry, parent: Entry, cell: Int }
 
 // Returns where an address's walk ends, or none if a guard stops it.
-pub inline fn walk(arena: Arena, root: Entry, address: u64) -> Spot? {
+pub inline fn walk(arena: Arena, root: Entry, address: u64, model: ProofOnly<Model>) -> Spot? {
+  proved require holds(arena, root, model, everywhere())
+  claim never panics
+  claim if result is some(spot) {
+    spot.ends_the_walk(arena, root, model, address)
+  } else {
+    model.get(address >> 12) is none
+  }
+
   if not root.is_node() { return Spot { entry: root, parent: empty_entry, cell: 0 } }
+  proof takes_a_step(arena, root, model, address)
   first_cell = root.cell_of(try root.slot_for(address))
   first = node.entry_in(arena, first_cell)
 
   // In a sparse table, about half of the walks go on from here, and few go any further. The
   // processor can't guess which half, and a wrong guess would cost it a whole trip to memory.
+  proof {
+    if first.is_node() { takes_a_step(arena, first, model, address) }
+  }
+
   var cell = first.step_from(first_cell, address)
   var parent = if cell == first_cell { root } else { first }
 
   var at = node.entry_in(arena, cell)
   while at.is_node() {
+    invariant Spot { entry: at, parent, cell }.is_on_the_walk(arena, root, model, address)
+    decreases max(parent.area().size(), 0)
+
+    proof takes_a_step(arena, parent, model, address)
+    proof takes_a_step(arena, at, model, address)
     parent = at
     cell = at.cell_of(try at.slot_for(address))
     at = node.entry_in(arena, cell)
   }
 
   Spot { entry: at, parent, cell }
+}
+
+// Returns the physical address for the address whose walk ended here, or none if it faults.
+pub inline fn Spot.translate(self, arena: Arena, address: u64, model: ProofOnly<Model>) -> u64? {
+  proved require holds(arena, @entry, model, @area()),
+    not @entry.is_node(),
+    @area().has(address >> 12)
+  claim models.is_answer(result, model.get(address >> 12), address)
+  claim never panics
+
+  proof {
+    if @entry.area().has(address >> 12) {
+      leaf.answers_as_the_model(arena.lists, @entry, model, address >> 12)
+    }
+  }
+
+  leaf.translate(arena, @entry, address)
 }
 
 // Most pages of an object or a heap only lengthen the leaf where their walk ends, and no node needs
@@ -43,24 +79,61 @@ pub inline fn insert_in_place(
   page: u64,
   frame: u64,
   model: ProofOnly<Model>,
+  root: ProofOnly<Entry>,
 ) -> Bool {
+  proved require holds(arena, root, model.without(page >> 12), everywhere())
+  proved require spot.ends_the_walk(arena, root, model.without(page >> 12), page)
+  proved require frame % 4096 == 0, model.get(page >> 12) == frame >> 12
+  claim if result {
+    holds(arena, root, model, everywhere())
+  } else {
+    arena.has_the_blocks_of(old arena)
+  }
+
   if not spot.keeps_a_guard(page) { return false }
   longer = leaf.append(edit arena, spot.entry, page, frame, model) else return false
+  spec edited = arena
+  proof subtree.spares_its_parent(old arena, edited, spot.parent, spot.slot())
   node.store(edit arena, spot.cell, longer, proof_only(spot.parent))
+  proof subtree.still_holds(edited, arena, longer, model, model, spot.area())
+  proof edits_in_place(old arena, arena, root, spot, model.without(page >> 12), model, page)
   true
 }
 
 // Likewise removes a page from the leaf that has it, unless that has to go, split or narrow.
-pub inline fn remove_in_place(edit arena: Arena, spot: Spot, page: u64) -> Bool {
+pub inline fn remove_in_place(
+  edit arena: Arena,
+  spot: Spot,
+  page: u64,
+  model: ProofOnly<Model>,
+  root: ProofOnly<Entry>,
+) -> Bool {
+  proved require holds(arena, root, model, everywhere()),
+    spot.ends_the_walk(arena, root, model, page)
+  proved require model.get(page >> 12) is not none
+  claim if result {
+    holds(arena, root, model.without(page >> 12), everywhere())
+  } else {
+    arena.has_the_blocks_of(old arena)
+  }
+
+  spec fewer = model.without(page >> 12)
   if spot.entry.is_list() {
     if node.is_sparse(frames.count(arena, spot.entry) - 1, spot.entry.width()) { return false }
-    frames.clear(edit arena, spot.entry, page)
+    leaf.clear(edit arena, spot.entry, page, model)
+    proof {
+      if root.is_node() {
+        edits_in_place(old arena, arena, root, spot, model, fewer, page)
+      }
+    }
+
     return true
   }
 
   shorter = leaf.trimmed(spot.entry, page) else return false
   if not spot.keeps_a_guard(spot.entry.last_page()) { return false }
   node.store(edit arena, spot.cell, shorter, proof_only(spot.parent))
+  proof edits_in_place(old arena, arena, root, spot, model, fewer, page)
   true
 }
 
@@ -405,6 +478,59 @@ fn split_guard(edit arena: Arena, tree: Entry, bit: Bit, model: ProofOnly<Model>
   proof subtree.becomes_a_child(made, made, arena, fork, slot, tree, model, model, slot)
   proof subtree.skips_vacant_slots(arena, fork, model, slot + 1, fork.slot_count())
   fork
+}
+
+pub spec fn Spot.slot(self) -> Int { @cell - @parent.block() }
+
+// Returns the pages that belong where a spot is.
+pub spec fn Spot.area(self) -> Area {
+  if @parent.is_node() { @parent.slot_area(@slot()) } else { everywhere() }
+}
+
+pub spec fn Spot.ends_the_walk(
+  self,
+  arena: Arena,
+  root: Entry,
+  model: Model,
+  address: u64,
+) -> Bool {
+  not @entry.is_node()
+    and if root.is_node() {
+      @is_on_the_walk(arena, root, model, address)
+    } else {
+      @entry == root and @parent.is_empty()
+    }
+}
+
+// Whether a spot is the slot that an address has in a node that its walk goes through.
+pub spec fn Spot.is_on_the_walk(
+  self,
+  arena: Arena,
+  root: Entry,
+  model: Model,
+  address: u64,
+) -> Bool {
+  @parent.is_node()
+    and is_tree(arena.nodes, arena.lists, @parent, model)
+    and last_node(arena.nodes, @parent, address) == last_node(arena.nodes, root, address)
+    and @parent.slot_for(address) == @slot()
+    and @entry == child_of(arena.nodes, @parent, @slot())
+    and holds(arena, @entry, model, @area())
+    and @area().has(address >> 12)
+}
+
+// Returns the last node that an address's walk reads a slot from, or none if a guard stops it.
+pub spec fn last_node(nodes: Pool<2>, tree: Entry, address: u64) -> Entry? {
+  opaque
+
+  decreases max(tree.area().size(), 0)
+
+  below = child_of(nodes, tree, try tree.slot_for(address))
+  if below.is_node() and 0 <= below.area().size() < tree.area().size() {
+    last_node(nodes, below, address)
+  } else {
+    tree
+  }
 }
 
 // Whether a node's index begins at this bit, and its children are all in the same half as `first`.
