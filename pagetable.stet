@@ -64,6 +64,7 @@ pub inline fn PageTable.translate(self, address: u64) -> u64? {
 
 // Maps the page that starts at one address to the frame that starts at another.
 pub fn PageTable.map(edit self, page: u64, frame: u64) fails Refusal {
+  claim terminates
   claim fails == (page % 4096 != 0 or frame % 4096 != 0 or (old self).translate(page) is not none)
   claim if succeeds { @page_count == old @page_count + 1 } else { identical(self, old self) }
   claim if succeeds { @arena_bytes() <= 128 * @page_count }
@@ -104,6 +105,7 @@ pub fn PageTable.map(edit self, page: u64, frame: u64) fails Refusal {
 
 // Unmaps the page that starts at an address. Returns its frame, or none if it wasn't mapped.
 pub fn PageTable.unmap(edit self, page: u64) -> u64? fails Refusal {
+  claim terminates
   claim fails == (page % 4096 != 0)
   claim if succeeds { result == (old self).translate(page) }
   claim if succeeds and result is not none {
@@ -141,7 +143,13 @@ pub fn PageTable.unmap(edit self, page: u64) -> u64? fails Refusal {
 }
 
 // Returns the number of nodes and lists that translating an address reads a slot from.
-pub fn PageTable.walk_length(self, address: u64) -> Int { tree.walk_length(@arena, @root, address) }
+pub fn PageTable.walk_length(self, address: u64) -> Int {
+  claim 0 <= result <= 52
+  claim terminates
+
+  proof models.around_is_everywhere(address >> 12)
+  tree.walk_length(@arena, @root, address, @model, proof_only(52))
+}
 
 // Returns the size of the arena, with its free blocks.
 pub fn PageTable.arena_bytes(self) -> Int { @arena.bytes() }

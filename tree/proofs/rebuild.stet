@@ -137,3 +137,13 @@ proof fn fill_a_slot(leaves: [Entry], model: Model, tree: Entry, start: Int, end
   models.mapped_splits(model, tree.first(), tree.slot_first(done), within.end)
   models.mapped_in_part(within, model, Area { first: tree.slot_first(done), end: within.end })
 }
+
+spec fn highest_top(leaves: [Entry]) -> Int {
+  opaque
+
+  claim result >= 0 and every each_leaf in leaves { each_leaf.top() <= result }
+  claim result == 0 or any each_leaf in leaves { each_leaf.top() == result }
+
+  last = leaves.last() else return 0
+  max(highest_top(leaves[..leaves.size - 1]), last.top())
+}

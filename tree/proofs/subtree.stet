@@ -26,6 +26,7 @@ pub proof fn goes_down(arena: Arena, parent: Entry, model: Model, slot: Int) {
   claim holds(arena, child_of(arena.nodes, parent, slot), model, parent.slot_area(slot))
   claim parent.area().contains(parent.slot_area(slot)) and parent.slot_area(slot).is_aligned()
   claim parent.slot_area(slot).size() < parent.area().size()
+  claim child_of(arena.nodes, parent, slot).area().size() < parent.area().size()
 
   is_its_children(arena, parent, model)
   has_the_child(arena, parent, model, parent.slot_count(), slot)
