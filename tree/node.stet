@@ -149,7 +149,6 @@ pub fn store(edit arena: Arena, cell: Int, after: Entry, node: ProofOnly<Entry>)
     and arena.nodes.held(node.block()) is some(now)
     and now.header == was.header
 
-  prove arena.nodes.has_cell(node.block(), cell)
   arena.nodes.store(cell, [after.tag, after.target])
 }
 
@@ -163,7 +162,6 @@ pub fn adopt(edit arena: Arena, node: Entry, orphan: Entry) {
   claim is_live(arena.nodes, node)
     and sets_child(old arena.nodes, arena.nodes, node, slot_of(node, orphan.start()), orphan)
 
-  proof entry.slot_for_finds_the_area(node, orphan.start())
   slot = node.slot_for(orphan.start()) else panic("a child shares its parent's prefix")
   set_child(edit arena, node, slot, orphan)
 }

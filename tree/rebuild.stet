@@ -71,7 +71,6 @@ pub fn repack(edit arena: Arena, root: Entry, page_count: Size, model: ProofOnly
   claim holds(arena, result, model, everywhere())
   claim arena.nodes.bytes() <= 80 * page_count and arena.lists.bytes() <= 48 * page_count
 
-  proof models.everywhere_is_aligned()
   var leaves = List<Entry>()
   leaves.reserve_exact(arena.nodes.cells_in_use())
   dismantle(edit arena, root, edit leaves, model, proof_only(everywhere()), proof_only(0))
@@ -278,7 +277,6 @@ fn build_children(edit arena: Arena, tree: Entry, leaves: [Entry], model: ProofO
   decreases (max(tree.area().size(), 0), 0)
 
   proof subtree.has_no_children(arena.nodes, tree)
-  proof starts_with_no_cuts(leaves, tree.shift())
   shift = tree.shift()
   var start = 0
   spec var done = 0
@@ -403,7 +401,6 @@ fn widest_half_full(leaves: [Entry], top: Int, model: ProofOnly<Model>) -> Width
   // Another bit never makes a node fuller, so the search can stop at the first that's too many.
   var width = 0, occupied = 1
   while width < min(top - offset_bits, max_width) {
-    invariant 0 <= width <= min(top - offset_bits, max_width) and 2 * occupied >= 1 << width
     invariant 1 <= occupied <= 1 + cuts(leaves, leaves.size, top - width)
 
     occupied += partings[top - width - 1]

@@ -62,14 +62,6 @@ pub proof fn stretches(ring: Ring, model: Model, inner: Area, outer: Area) {
   require is_vacant(model, outer.first, inner.first), is_vacant(model, inner.end, outer.end)
   claim spans(ring, model, inner.first, inner.end) == spans(ring, model, outer.first, outer.end)
 
-  unfold spans(ring, model, inner.first, inner.end)
-  unfold spans(ring, model, outer.first, outer.end)
-  if spans(ring, model, inner.first, inner.end) {
-    prove every page in outer.first..inner.first { ring[place(page, ring.size)] is none } by {
-      places_repeat(page, ring.size)
-    }
-  }
-
   if spans(ring, model, outer.first, outer.end) {
     prove every page in outer.first + ring.size..inner.first + ring.size {
       ring[place(page, ring.size)] is none
@@ -97,6 +89,7 @@ pub proof fn sets_one_page(
     max(end, page + 1),
   )
 
+  // No two pages of a span share a slot.
   prove every other in first..first + ring.size {
     other == page or place(other, ring.size) != place(page, ring.size)
   } by {
@@ -109,22 +102,11 @@ pub proof fn counts_its_pages(ring: Ring, model: Model, first: Int, end: Int) {
   claim filled(ring) == mapped(model, first, end)
   decreases end - first
 
-  unfold spans(ring, model, first, end)
-  unfold mapped(model, first, end)
   if first == end {
     prove every slot in 0..ring.size { ring[slot] is none } by {
       place_is_used(first, slot, ring.size)
     }
   } else {
-    spec last = place(end - 1, ring.size)
-    prove every other in first..first + ring.size {
-      other == end - 1 or place(other, ring.size) != last
-    } by {
-      if other != end - 1 {
-        places_differ(min(end - 1, other), max(end - 1, other), ring.size)
-      }
-    }
-
-    counts_its_pages(ring.with_item_at(last, none), model, first, end - 1)
+    counts_its_pages(ring.with_item_at(place(end - 1, ring.size), none), model, first, end - 1)
   }
 }

@@ -171,7 +171,6 @@ pub fn walk_length(
   proof {
     takes_a_step(arena, tree, model, address)
     entry.slot_is_around(tree, slot, address >> 12)
-    if bits <= tree.shift() - 12 { models.around_nests(address >> 12, bits, tree.shift() - 12) }
   }
 
   1 + walk_length(
@@ -499,7 +498,6 @@ fn split_guard(edit arena: Arena, tree: Entry, bit: Bit, model: ProofOnly<Model>
     entry.slot_is_around(fork, slot, tree.first())
     is_within_its_prefix(tree, shift)
     models.around_nests(tree.first(), shift - 12, bit - 12)
-    subtree.has_no_children(arena.nodes, fork)
     subtree.skips_vacant_slots(arena, fork, model, 0, slot)
     subtree.still_holds(old arena, arena, tree, model, model, fork.slot_area(slot))
   }

@@ -6,16 +6,11 @@ pub proof fn is_its_children(arena: Arena, parent: Entry, model: Model) {
   claim is_tree(arena.nodes, arena.lists, parent, model)
     == (occupancy(arena.nodes, parent) >= 2
       and has_children(arena, parent, model, parent.slot_count()))
-
-  unfold is_tree(arena.nodes, arena.lists, parent, model)
-  unfold children_hold(arena.nodes, arena.lists, parent, model, parent.slot_count())
 }
 
 pub proof fn has_the_child(arena: Arena, parent: Entry, model: Model, count: Int, slot: Int) {
   require has_children(arena, parent, model, count), 0 <= slot < count
   claim holds(arena, child_of(arena.nodes, parent, slot), model, parent.slot_area(slot))
-
-  unfold children_hold(arena.nodes, arena.lists, parent, model, count)
 }
 
 // All that a walk or an edit needs to know as it goes down a level.
@@ -28,8 +23,6 @@ pub proof fn goes_down(arena: Arena, parent: Entry, model: Model, slot: Int) {
   claim parent.slot_area(slot).size() < parent.area().size()
   claim child_of(arena.nodes, parent, slot).area().size() < parent.area().size()
 
-  is_its_children(arena, parent, model)
-  has_the_child(arena, parent, model, parent.slot_count(), slot)
   entry.slot_is_around(parent, slot, parent.slot_first(slot))
 }
 
@@ -80,7 +73,6 @@ pub proof fn keeps_its_children(
   prove every slot in 0..count {
     holds(after, child_of(after.nodes, parent, slot), model, parent.slot_area(slot))
   } by {
-    has_the_child(before, parent, model, count, slot)
     still_holds(
       before,
       after,
@@ -90,8 +82,6 @@ pub proof fn keeps_its_children(
       parent.slot_area(slot),
     )
   }
-
-  unfold children_hold(after.nodes, after.lists, parent, model, count)
 }
 
 proof fn spares_a_sibling(before: Arena, after: Arena, parent: Entry, slot: Int, other: Int) {
@@ -125,7 +115,6 @@ proof fn sets_one_child(
       or holds(after, child_of(after.nodes, parent, other), now, parent.slot_area(other))
   } by {
     if other != slot {
-      has_the_child(before, parent, was, count, other)
       spares_a_sibling(before, after, parent, slot, other)
       still_holds(
         before,
@@ -137,8 +126,6 @@ proof fn sets_one_child(
       )
     }
   }
-
-  unfold children_hold(after.nodes, after.lists, parent, now, max(count, slot + 1))
 }
 
 // Empty slots are right if none of their pages is mapped.
@@ -153,9 +140,6 @@ pub proof fn skips_vacant_slots(
   require is_empty_from(arena.nodes, parent, count)
   require is_vacant(model, parent.slot_first(count), parent.slot_first(further))
   claim has_children(arena, parent, model, further)
-
-  unfold children_hold(arena.nodes, arena.lists, parent, model, count)
-  unfold children_hold(arena.nodes, arena.lists, parent, model, further)
 }
 
 // Once an edit has left the right subtree for a slot, storing it there is all that it takes.
@@ -212,10 +196,9 @@ pub proof fn keeps_the_rest(
     and after.keeps_outside(before, parent.area())
   claim is_tree(after.nodes, after.lists, parent, now) == (occupancy(after.nodes, parent) >= 2)
 
-  is_its_children(before, parent, was)
+  // The edit touched only blocks for that slot's pages, and the node's own is for more than those.
   spares_its_parent(before, edited, parent, slot)
   sets_one_child(before, after, parent, was, now, slot, parent.slot_count())
-  is_its_children(after, parent, now)
 }
 
 pub proof fn spares_its_parent(before: Arena, after: Arena, parent: Entry, slot: Int) {
