@@ -144,6 +144,7 @@ fn Spot.keeps_a_guard(self, last_page: u64) -> Bool {
 }
 
 // A list counts as a node, since a slot is read from it.
+// allow(deep-input): each level uses up at least one of a page number's 52 bits.
 pub fn walk_length(
   arena: Arena,
   tree: Entry,
@@ -155,6 +156,7 @@ pub fn walk_length(
 
   // Each level uses up at least one of the bits that are left.
   claim 0 <= result <= bits
+  claim terminates
   spec left = bits
   decreases left
 
@@ -183,6 +185,7 @@ pub fn walk_length(
 }
 
 // Adds a page that isn't in the tree yet. Here and below, the model is the one that has the page.
+// allow(deep-input): each level uses up at least one of a page number's 52 bits.
 pub fn insert(
   edit arena: Arena,
   tree: Entry,
@@ -195,6 +198,7 @@ pub fn insert(
   claim holds(arena, result, model, area)
     and not result.is_empty()
     and arena.keeps_outside(old arena, area)
+  claim terminates
   decreases max(tree.area().size(), 0)
 
   if tree.is_empty() { return page }
@@ -221,6 +225,7 @@ pub fn insert(
 }
 
 // Removes a page that's in the tree.
+// allow(deep-input): each level uses up at least one of a page number's 52 bits.
 pub fn remove(
   edit arena: Arena,
   tree: Entry,
@@ -234,6 +239,7 @@ pub fn remove(
   proved require area.has(page >> 12), area.is_aligned()
   claim holds(arena, result, model.without(page >> 12), area)
     and arena.keeps_outside(old arena, area)
+  claim terminates
   decreases max(tree.area().size(), 0)
 
   if not tree.is_node() { return remove_at_leaf(edit arena, tree, page, model, area) }
