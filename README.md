@@ -62,17 +62,27 @@ These are nanoseconds a call with a million pages, which are translated and unma
 - The bound is on the arena. The host's memory for it has spare room, and a rebuild briefly keeps 16 bytes for each leaf, and for each page of a leaf that it splits.
 
 ## What's proved, checked and tested
-**Proved,** for calls that return:
-- A node's entry lets an address through exactly when every bit of its prefix matches, and then picks the slot that the index bits name. The step that a walk takes without a branch does the same.
-- The entry for a page, or for a run that fits in both address spaces, answers for its own addresses and no others, with the right frame and offset. An empty entry answers for none.
-- `map` is refused exactly when an address is misaligned or the page already translates, and `unmap` exactly when its address is misaligned. A refused call changes nothing, and nor does unmapping a page that faults.
-- `unmap` returns what the page translated to, and `translate` never allocates.
+**Proved,** for every table that any maps and unmaps can make:
+- **Every answer is right.** A new table faults everywhere. After `map`, each address in the page translates to the same offset in its frame. After `unmap`, each of them faults. Either way every other address answers as it did before, whatever was resized, merged, split or repacked.
+- **Only a bad call is refused.** `map` is refused exactly when an address is misaligned or the page already translates, and `unmap` exactly when its address is misaligned. A refused call changes nothing, and nor does unmapping a page that faults. `unmap` returns what the page translated to.
+- **The arena takes at most 128 bytes for each mapped page,** with its free blocks, and `page_count` is the number of those pages.
+- **A node or a list is at least half full when it's given its width,** whether it's new, wider or narrower. A list is always over a quarter full.
+- **Every node has at least two children,** and `walk_length` is never over 52.
+- `translate` never panics or allocates. It, `map`, `unmap` and `walk_length` never loop forever.
 
-**Checked on every call,** with a panic if a bug ever broke it:
-- A node or a list that's been made or resized is at least half full.
-- The arena takes at most 128 bytes for each mapped page.
+These rest on the claim on `PageTable`, which every edit has to keep: each entry in the tree is well formed and in the right slot, each run stays within both address spaces, each list's ring and packing hold just its pages' frames, and no two blocks overlap. tree/subtree.stet says what that means, in the words of tree/model.stet and tree/ring.stet, and the lemmas are mostly in tree/proofs/. The `model` and the other `ProofOnly` values exist only for the proofs, and cost nothing as the program runs.
+
+**Where the proofs stop:**
+- They're about calls that return. `map`, `unmap` and `walk_length` aren't proved never to panic, and the arena can outgrow the host's memory.
+- The half-full rule is claimed of the three functions that choose a width: `rebuild.build`, `tree.insert_beside` and `leaf.merge`. Another that's added will need the same claim.
+- They don't limit time, or ask for any widening. A table that rebuilt itself on every call would pass them, and so would one whose nodes all had two slots.
+- They don't say which `Refusal` a call gives, or that `walk_length` counts the steps that `translate` takes.
+
+**Checked as it runs,** with a panic if a bug ever broke it: indexes, overflows, and a few of the tree's own assumptions, such as that a rebuild has some leaves. The bound on space and the half-full rule need no such check.
 
 **Only tested:**
-- The tree holds the right entries in the right slots, runs grow and shrink correctly, and lists hold and return the right frames, so that mapped pages translate and all other addresses fault. It's compared with a plain Map through generated maps and unmaps, and at every address that's one bit from a mapped page. test/sandbox.stet compares a checksum of the whole load's answers with the one from the earlier table.
-- Nodes and lists do widen and narrow, walks are short, and resizing stays rare. test/large.stet tries a million pages in each layout.
-- No call panics or loops forever.
+- `map` and `unmap` don't panic. The table is compared with a plain Map through generated maps and unmaps, with every kind of frame, and at every address that's one bit from a mapped page. test/sandbox.stet compares a checksum of the whole load's answers with the one from the earlier table.
+- Nodes and lists do widen, nodes do narrow, and walks are short. test/large.stet tries a million pages in each layout. test/mixed.stet maps a 1 GiB heap before and after 200,000 objects, and then churns both. No walk there is over 3 in the heap, or over 6 to an object.
+- Resizing stays rare, no block leaks, and a repacked table takes under 80 bytes a page.
+- A node's count of its unguarded children is right. That's only a hint of when to widen.
+- The refusals name the right address.
