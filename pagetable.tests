@@ -42,7 +42,8 @@ test "a refused call changes nothing" {
   expect pages.map(0x3000, 0x7800) fails :misaligned(0x7800)
   expect pages.unmap(0x1001) fails :misaligned(0x1001)
   expect pages.unmap(0x3000) is none
-  expect pages == before
+  expect pages.arena == before.arena and pages.root == before.root
+  expect pages.page_count == before.page_count
 }
 
 test "a refusal names the address" {
