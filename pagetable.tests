@@ -214,6 +214,13 @@ test "pages at every power of two don't give a dense region a level for each" {
   expect pages.walk_length(0) <= 26
 }
 
+test "objects far from a crowd of others don't make its walks long" {
+  var rng = random.new(1)
+  crowd = numbers_below(1 << 14).map(n => n * 16)
+  pages = mapping(crowd + List.filled_by(1000, _ => rng.next() >> 12))
+  for number in crowd { expect pages.walk_length(number * 4096) <= 3 }
+}
+
 test "each neighborhood gets its own width" {
   far: u64 = 1 << 40
   var pages = mapping(numbers_below(256) + [far, far + 2, far + 3])
