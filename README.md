@@ -32,7 +32,7 @@ The demo shows a table growing and shrinking: `stet build demo/main.stet -o tmp/
 - **Entries** (tree/entry.stet) take 16 bytes. One XOR and two shifts both test the guard and find the slot, so a walk reads one entry at each level.
 - **Leaves** (tree/leaf.stet) each cover a stretch of adjacent pages, which needn't start at a round address. If the frames are adjacent too, the leaf is a *run*, and its entry is all that it takes. Otherwise it's a *list* (tree/frames.stet), with a slot of 8 bytes for each page, or 4 if its frames are below 16 TiB. Most maps and unmaps change just one leaf, and no node.
 - **A node or a list widens** when the wider one would be at least half full, and **narrows** when it's down to a quarter. A node with a single child is replaced by that child.
-- **Resizing** (tree/rebuild.stet) builds a subtree again from its leaves. A node that was built over n leaves then waits for n / 8 changes to reach it. Likewise, each map and unmap pays for merging four pages into a leaf. So a few well-placed pages can't keep a large table rebuilding.
+- **Resizing** (tree/rebuild.stet) builds a subtree again from its leaves. A node that was built over n leaves then waits for n / 8 changes to reach it. A node that's made above it meanwhile can be resized at once, but leaves it whole until it has seen as many changes itself. Likewise, each map and unmap pays for merging four pages into a leaf. So a few well-placed pages can't keep a large table rebuilding.
 - **The arena** (tree/arena.stet, tree/pool.stet) reuses free blocks, and the table is repacked whenever it would pass its bound.
 
 ## Speed

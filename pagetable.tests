@@ -270,6 +270,46 @@ test "a few pages that come and go can't keep a large table resizing" {
   expect 0 < repacks <= 512 * 6 / (2048 / 8) + 1
 }
 
+// Returns the cooldown of the last node on a mapped page's walk.
+fn PageTable.cooldown_above(self, page: u64) -> Int {
+  spot = tree.walk(@arena, @root, page, @model) else panic("the page is mapped")
+  node.cooldown(@arena, spot.parent)
+}
+
+// Returns a table whose root has 8,192 slots and 512 changes to wait for, less the two it has seen.
+fn cooling_crowd() -> PageTable {
+  var pages = mapping_in_step(numbers_below(4096).map(n => n * 16))
+  pages.root = rebuild.repack(edit pages.arena, pages.root, pages.page_count, pages.model)
+  for _ in 0..2 { pages.toggle(0) }
+  expect audit.slots(pages.root) == 8192 and pages.cooldown_above(0) == 510
+  pages
+}
+
+fn PageTable.toggle(edit self, page: u64) {
+  if @unmap(page) is none { @map(page, page) }
+}
+
+test "a large node isn't rebuilt early, however the nodes above it change" (seed: u64) {
+  var rng = random.new(seed), pages = cooling_crowd()
+  reach = rng.between(1, 12)
+  strays =
+    List.filled_by(rng.between(1, 24), _ => u64(rng.between(1, 7)) << (28 + rng.below(reach)))
+  for _ in 0..400 {
+    pages.toggle(strays[rng.below(strays.size)])
+    expect pages.cooldown_above(0) == 510
+  }
+
+  expect audit.check(pages.arena, pages.root).pages == pages.page_count
+}
+
+test "a node widens into a large one beneath it once its changes have paid for that" {
+  var pages = cooling_crowd()
+  for n in 4096..4096 + 400 { pages.toggle(u64(n) << 16) }
+  expect pages.walk_length(0) == 2
+  for n in 4096 + 400..4096 + 700 { pages.toggle(u64(n) << 16) }
+  expect pages.walk_length(0) == 1
+}
+
 test "a stray page can't keep a large leaf splitting and merging" {
   var pages = mapping_in_step(numbers_below(2048))
   var merges = 0

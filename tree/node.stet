@@ -1,5 +1,5 @@
 // A node as it's laid out in the arena: an entry in each slot, after a header if it has more than
-// four slots or was made with a cooldown.
+// four slots or was made with a cooldown or a credit.
 import ./arena { Arena }
 import ./entry { Bit, Entry, Shape, Width, empty_entry }
 import ./model { around }
@@ -12,14 +12,26 @@ pub data Header {
   unguarded: Int,
   // The number of pages that must still come or go beneath this node before it may be rebuilt.
   cooldown: Int,
+  // A node that's made above a cooling one doesn't wait for it. It counts its changes here,
+  // starting from 1, to pay for taking that one apart. Any other node has no need to, and this
+  // stays at 0.
+  credit: Int,
 }
+
+// A header has 32 bits for each count. A cooldown or a credit that would need more stops here.
+const max_changes = 0xffff_ffff
 
 pub inline fn header(arena: Arena, node: Entry) -> Header {
   claim if is_live(arena.nodes, node) { result.occupied == occupancy(arena.nodes, node) }
 
   if not node.has_header() { return recount(arena, node) }
   [low, high] = arena.nodes.load(node.block() - 1)
-  Header { occupied: Int(low & 0xffff_ffff), unguarded: Int(low >> 32), cooldown: Int(high) }
+  Header {
+    occupied: Int(low & 0xffff_ffff),
+    unguarded: Int(low >> 32),
+    cooldown: Int(high & 0xffff_ffff),
+    credit: Int(high >> 32),
+  }
 }
 
 fn recount(arena: Arena, node: Entry) -> Header {
@@ -36,7 +48,7 @@ fn recount(arena: Arena, node: Entry) -> Header {
     unguarded += Int(is_unguarded(below, node))
   }
 
-  Header { occupied, unguarded, cooldown: 0 }
+  Header { occupied, unguarded, cooldown: 0, credit: 0 }
 }
 
 pub fn occupied(arena: Arena, node: Entry) -> Int {
@@ -59,6 +71,10 @@ pub fn cooldown(arena: Arena, tree: Entry) -> Int {
   if tree.has_header() { header(arena, tree).cooldown } else { 0 }
 }
 
+pub fn credit(arena: Arena, tree: Entry) -> Int {
+  if tree.has_header() { header(arena, tree).credit } else { 0 }
+}
+
 fn set_header(edit arena: Arena, node: Entry, counts: Header) {
   proved require arena.nodes.has_cell(node.block(), node.block() - 1), counts.occupied < 1 << 32
   claim arena.nodes.keeps_all_but(old arena.nodes, node.block())
@@ -69,7 +85,8 @@ fn set_header(edit arena: Arena, node: Entry, counts: Header) {
     and after.header[0] & 0xffff_ffff == counts.occupied
 
   low = u64(counts.occupied) | u64(counts.unguarded) << 32
-  arena.nodes.store(node.block() - 1, [low, u64(counts.cooldown)])
+  high = u64(min(counts.cooldown, max_changes)) | u64(min(counts.credit, max_changes)) << 32
+  arena.nodes.store(node.block() - 1, [low, high])
 }
 
 // Counts a page that has come or gone beneath a node.
@@ -79,14 +96,22 @@ pub fn cool(edit arena: Arena, node: Entry) {
   claim children_of(arena.nodes, node) == children_of(old arena.nodes, node)
 
   if not node.has_header() { return }
-  counts = header(arena, node)
-  if counts.cooldown > 0 {
-    set_header(edit arena, node, Header { ..counts, cooldown: counts.cooldown - 1 })
-  }
+  var counts = header(arena, node)
+  if counts.cooldown == 0 and counts.credit == 0 { return }
+  if counts.cooldown > 0 { counts.cooldown -= 1 }
+  if counts.credit > 0 { counts.credit += 1 }
+  set_header(edit arena, node, counts)
 }
 
 // Returns a node with no children yet, whose prefix is taken from this address.
-pub fn create(edit arena: Arena, address: u64, shift: Bit, width: Width, cooldown: Int) -> Entry {
+pub fn create(
+  edit arena: Arena,
+  address: u64,
+  shift: Bit,
+  width: Width,
+  cooldown: Int,
+  credit: Int,
+) -> Entry {
   proved require shift >= 12, width >= 1, shift + width <= 64
   claim is_live(arena.nodes, result) and result.shift() == shift and result.width() == width
   claim result.area() == around(address >> 12, shift + width - 12)
@@ -95,14 +120,14 @@ pub fn create(edit arena: Arena, address: u64, shift: Bit, width: Width, cooldow
   claim arena.nodes.keeps_all_but(old arena.nodes, result.block())
   claim arena.nodes.bytes() <= old arena.nodes.bytes() + 16 * (result.slot_count() + 1)
 
-  has_header = width > 2 or cooldown > 0
+  has_header = width > 2 or cooldown > 0 or credit > 0
   node = Entry.node(address, shift, width, arena.nodes.allocate(Shape { width, has_header }))
   proof entry.node_is_around(node, address >> 12)
   proof model.around_shares_a_prefix(address >> 12, node.first(), shift + width - 12)
   arena.nodes.assign(node.block(), proof_only(node.area()))
   prove every below in children_of(arena.nodes, node) { below.is_empty() }
   if not has_header { return node }
-  set_header(edit arena, node, Header { occupied: 0, unguarded: 0, cooldown })
+  set_header(edit arena, node, Header { occupied: 0, unguarded: 0, cooldown, credit })
   node.with_header()
 }
 

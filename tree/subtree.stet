@@ -40,6 +40,10 @@ pub spec fn is_tree(nodes: Pool<2>, lists: Pool<1>, tree: Entry, model: Model) -
   }
 }
 
+pub spec fn are_trees(arena: Arena, trees: [Entry], model: Model) -> Bool {
+  every tree in trees { is_tree(arena.nodes, arena.lists, tree, model) }
+}
+
 // Whether this many of a node's slots are right, from the first.
 pub spec fn has_children(arena: Arena, parent: Entry, model: Model, count: Int) -> Bool {
   children_hold(arena.nodes, arena.lists, parent, model, count)

@@ -417,7 +417,8 @@ fn widen_upward(edit arena: Arena, tree: Entry, model: ProofOnly<Model>) -> Entr
     and occupancy(arena.nodes, result) == occupancy(old arena.nodes, tree)
 
   cooldown = node.cooldown(arena, tree)
-  wider = node.create(edit arena, tree.start(), tree.shift(), tree.width() + 1, cooldown)
+  credit = node.credit(arena, tree)
+  wider = node.create(edit arena, tree.start(), tree.shift(), tree.width() + 1, cooldown, credit)
   spec offset = node.slot_of(wider, tree.start())
   spec made = arena
   proof {
@@ -494,15 +495,15 @@ fn split_guard(edit arena: Arena, tree: Entry, bit: Bit, model: ProofOnly<Model>
   // Two leaves would gain nothing from that.
   shift = if tree.is_node() { max(bit - 1, tree.top()) } else { bit }
 
-  // Rebuilding the new node would rebuild the old tree too, so it has to wait just as long.
-  cooldown = node.cooldown(arena, tree)
-  fork = node.create(edit arena, tree.start(), shift, bit + 1 - shift, cooldown)
+  // The new node may be rebuilt at once, but mustn't take apart what's still cooling beneath it.
+  credit = Int(node.cooldown(arena, tree) > 0 or node.credit(arena, tree) > 0)
+  fork = node.create(edit arena, tree.start(), shift, bit + 1 - shift, cooldown: 0, credit: credit)
   spec slot = node.slot_of(fork, tree.start())
   spec made = arena
   proof {
     entry.slot_for_finds_the_area(fork, tree.start())
     entry.slot_is_around(fork, slot, tree.first())
-    is_within_its_prefix(tree, shift)
+    entry.is_within_its_prefix(tree, shift)
     models.around_nests(tree.first(), shift - 12, bit - 12)
     subtree.skips_vacant_slots(arena, fork, model, 0, slot)
     subtree.still_holds(old arena, arena, tree, model, model, fork.slot_area(slot))
