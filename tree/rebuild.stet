@@ -423,7 +423,6 @@ fn build_children(
   }
 
   proof subtree.skips_vacant_slots(arena, tree, model, done, tree.slot_count())
-  proof models.mapped_splits(model, tree.first(), tree.slot_first(done), tree.end())
 }
 
 // Splits each leaf that wouldn't fit in one slot. Its pages can merge again beneath their slots.
@@ -500,9 +499,6 @@ fn widest_half_full(pieces: [Entry], top: Int, model: ProofOnly<Model>) -> Width
   var width = 0, occupied = 1
   while width < min(top - offset_bits, max_width) {
     invariant 1 <= occupied <= 1 + cuts(pieces, pieces.size, top - width)
-    invariant every shift in top - width..top {
-      2 * (1 + cuts(pieces, pieces.size, shift)) >= 1 << (top - shift)
-    }
 
     occupied += partings[top - width - 1]
     if not node.is_half_full(occupied, width + 1) { break }

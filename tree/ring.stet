@@ -26,11 +26,6 @@ pub spec fn spans(ring: Ring, model: Model, first: Int, end: Int) -> Bool {
   }
 }
 
-proof fn places_differ(a: Int, b: Int, size: Int) {
-  require a < b < a + size
-  claim place(a, size) != place(b, size)
-}
-
 proof fn places_repeat(page: Int, size: Int) {
   require size > 0
   claim place(page + size, size) == place(page, size)
@@ -92,8 +87,6 @@ pub proof fn sets_one_page(
   // No two pages of a span share a slot.
   prove every other in first..first + ring.size {
     other == page or place(other, ring.size) != place(page, ring.size)
-  } by {
-    if other != page { places_differ(min(page, other), max(page, other), ring.size) }
   }
 }
 

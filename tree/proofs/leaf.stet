@@ -97,7 +97,6 @@ pub proof fn are_within(leaves: [Entry], model: Model, area: Area) {
   claim every at in 0..leaves.size {
     leaves[at].is_valid() and area.contains(leaves[at].area())
   } by {
-    is_in_order(leaves, model, 0, at)
     is_in_order(leaves, model, at, leaves.size - 1)
   }
 }

@@ -111,7 +111,6 @@ proof fn fill_a_slot(pieces: [Entry], model: Model, tree: Entry, start: Int, end
   entry.slot_is_around(tree, slot, pieces[end - 1].first())
   entry.is_within_its_prefix(pieces[end - 1], tree.shift())
   if end < pieces.size {
-    leaf.is_in_order(pieces, model, start, end)
     entry.prefix_is_around(pieces[start].start(), pieces[end].start(), tree.shift())
   }
 
