@@ -40,6 +40,7 @@ test "a refused call changes nothing" {
   expect pages.map(0x1000, 0x7000) fails :already_mapped(0x1000)
   expect pages.map(0x3001, 0x7000) fails :misaligned(0x3001)
   expect pages.map(0x3000, 0x7800) fails :misaligned(0x7800)
+  expect pages.map(0x3001, 0x7800) fails :misaligned(0x3001)
   expect pages.unmap(0x1001) fails :misaligned(0x1001)
   expect pages.unmap(0x3000) is none
   expect pages.arena == before.arena and pages.root == before.root

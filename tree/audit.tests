@@ -30,6 +30,9 @@ pub fn check(arena: Arena, root: Entry) -> Totals {
   // A repack would hide a leaked block from the bound on space, but would come too often.
   expect arena.nodes.cells_in_use() == totals.cells
   expect arena.lists.cells_in_use() == totals.list_cells
+
+  // The claims on space take this sum on trust.
+  expect arena.bytes() >= 16 * totals.cells + 8 * totals.list_cells
   totals
 }
 
