@@ -26,6 +26,8 @@ fn main() {
 | `walk_length(address)` | Says how many nodes and lists that translation reads a slot from. |
 | `page_count`, `arena_bytes()` | How many pages are mapped, and the arena's size with its free blocks. |
 
+Tables can't be compared with `==`, since two with the same mappings may be laid out differently.
+
 The demo shows a table growing and shrinking: `stet build demo/main.stet -o tmp/demo && tmp/demo`.
 
 ## How it works
@@ -57,7 +59,8 @@ These are nanoseconds a call with a million pages, which are translated and unma
 | Every other address bit zero | 314 | 393 | 995 | 10.0 | 10 | 28 |
 | The same objects in a hash table | 50 | 83 | 133 | | | |
 
-- The times for `map` and `unmap` are averages. The call that rebuilds a million scattered pages takes about 0.1 s. One that widens or splits a large leaf, or makes the first hole in a run, takes time for each of its pages.
+- The times for `map` and `unmap` are averages. The call that rebuilds a million scattered pages takes about 0.1 s. One that widens or splits a large leaf, or makes the first hole in a run, takes time for each of its pages. Pages that are placed to make one level after another rebuild over a million others can raise the average to 7 µs a call.
+- A dense region of 16 GiB or more is too long for one leaf. It takes about 16 to 32 bytes a page, even if its frames are adjacent.
 - Pages that are placed to defeat widening can force a walk of 26 nodes, or more while nodes are waiting to be rebuilt. Each node or list uses at least one address bit, so no walk passes 52.
 - The bound is on the arena. The host's memory for it has spare room, and a rebuild briefly keeps 16 bytes for each leaf, and for each page of a leaf that it splits.
 
@@ -74,6 +77,7 @@ These rest on the claim on `PageTable`, which every edit has to keep: each entry
 
 **Where the proofs stop:**
 - They're about calls that return. `map`, `unmap` and `walk_length` aren't proved never to panic, and the arena can outgrow the host's memory.
+- The bound is on what `arena_bytes` returns. That this counts every node and list is only tested.
 - The half-full rule is claimed of the three functions that choose a width: `rebuild.build`, `tree.insert_beside` and `leaf.merge`. Another that's added will need the same claim.
 - They don't limit time, or ask for any widening. A table that rebuilt itself on every call would pass them, and so would one whose nodes all had two slots.
 - They don't say which `Refusal` a call gives, or that `walk_length` counts the steps that `translate` takes.
@@ -82,7 +86,7 @@ These rest on the claim on `PageTable`, which every edit has to keep: each entry
 
 **Only tested:**
 - `map` and `unmap` don't panic. The table is compared with a plain Map through generated maps and unmaps, with every kind of frame, and at every address that's one bit from a mapped page. test/sandbox.stet compares a checksum of the whole load's answers with the one from the earlier table.
-- Nodes and lists do widen, nodes do narrow, and walks are short. test/large.stet tries a million pages in each layout. test/mixed.stet maps a 1 GiB heap before and after 200,000 objects, and then churns both. No walk there is over 3 in the heap, or over 6 to an object.
-- Resizing stays rare, no block leaks, and a repacked table takes under 80 bytes a page.
+- Nodes and lists do widen, nodes do narrow, and walks are short. test/large.stet tries a million pages in each layout. test/mixed.stet maps a 1 GiB heap before and after 200,000 objects, and then churns both. At the end of each stage, no walk is over 3 in the heap, or over 6 to an object. test/crowds.stet adds objects around 60 large crowds of others. In each, the mean walk is within 3 steps of what a random order gives.
+- Large rebuilds stay rare, no block leaks, and a repacked table takes under 80 bytes a page.
 - A node's count of its unguarded children is right. That's only a hint of when to widen.
 - The refusals name the right address.
