@@ -458,6 +458,7 @@ fn split_above(
     proof subtree.still_holds(old arena, arena, whole, model, model, whole.area())
     if whole.top() > shift {
       leaf.split(edit arena, whole, edit smaller, model, proof_only(area.first))
+      prove every later in earlier.size..smaller.size { smaller[later].top() == 12 }
       proof leaf.are_within(earlier, model, Area { first: area.first, end: whole.first() })
       proof subtree.stay_trees(before, arena, earlier, model)
     } else {
