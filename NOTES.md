@@ -1,28 +1,37 @@
 # Notes
 
 ## Open questions about the spec
-- **What if an address differs from one mapped page in a guard bit, but is in another mapped page?** Taken literally, the spec has it fault. We take the rule to be about the walk: an address faults if it differs from any guard that its own walk meets. A mapped page never faults.
-- **How large is a page?** The spec doesn't say. It's 4 KiB, and both virtual and physical addresses have 64 bits.
-- **Which fixed multiple?** We chose 128 bytes for each mapped page, and count the arena's free blocks too.
-- **How short is a short walk?** The spec gives no number, and its rule on widening allows no small one: the 27 pages numbered 0, 1, 4, 16 and so on can't be given a node of more than four entries, so one of them is always 26 nodes deep. Nodes that are waiting to be rebuilt can add a few steps to any table, and only maps and unmaps end that wait.
-- **How much resizing is too much?** We limit its average cost, and not one call's, which can take 0.1 s for each million pages. Each map or unmap pays for rebuilding about eight leaves at each level above it, so a hostile caller can make calls some 20 times slower than those on scattered pages.
-- **May one entry map several pages?** We take it that it may, as a superpage does. A leaf covers adjacent pages, and its guard is the bits that they share. A list of frames counts as a node for the rule on widening. A run has no slots, so that rule doesn't apply to it.
+- **How large is a large range?** The ticket gives no number. We take it to be over 64 pages. A shorter range is mapped page by page, and costs what that does.
+- **May a range call read empty slots?** It mustn't spend time on each unmapped page, and it skips whatever a guard or an empty slot stands for. But it does read each slot that a node or a list has within the range, and among dense pages a slot can be a single page. We take that to be allowed, since a node or a list narrows when it's down to a quarter full.
 
 ## Rules that must always hold
 1. A mapped page translates to the frame that I gave it, until I unmap it, whatever happens to other pages.
 2. Every other address faults, even one that's a single guard bit away from a mapped page.
 3. A node or a list widens only when the wider version would be at least half full.
-4. The arena never takes more than 128 bytes for each page that's mapped now, however many were mapped before.
+4. The arena never takes more than 128 bytes for each page that's mapped now, however many were mapped before. Its free blocks count too.
 5. Walks stay short: nodes widen where my pages are dense, and no walk visits a node that has nothing to choose between.
 6. A call that's refused changes nothing.
-7. No pattern of maps and unmaps makes the table spend its time resizing (see the question above).
+7. No pattern of maps and unmaps, of pages or of ranges, makes the table spend its time resizing, on average.
+8. A range map or unmap changes exactly the pages that the same single calls would. A page is the same whichever call mapped it, and the page count counts each one.
+9. A range's list tells exactly what translates in it, as extents, lowest first, each as long as it can be within the range. Unmapping the range returns the same list.
+10. A gap never holds a mapped page, and is the lowest that lies wholly inside its range. A gap of 0 pages is at the range's first address.
+11. No range call spends time on each unmapped page (see the question above), or on each page of a large range that one call mapped. Apart from resizing, none goes through the mappings outside its range, and finding a gap stops at its answer.
+12. A large range stays small, with short walks, when other pages come and go around it, and when either kind of unmap cuts scattered guard pages out of it.
 
 ## Other rules
+- Pages are 4 KiB, and both virtual and physical addresses have 64 bits.
+- The guard rule is about an address's own walk: it faults if it differs from any guard that it meets. A mapped page never faults.
+- One entry may map several pages. A leaf covers adjacent pages, and its guard is the bits that they share. A list of frames counts as a node for the rule on widening. A run has no slots, so that rule doesn't apply to it.
+- A short walk has no number beyond README.md's bounds. The rule on widening allows no small one: of the 27 pages numbered 0, 1, 4, 16 and so on, one is always 26 nodes deep. Nodes that are waiting to be rebuilt can add a few steps to any table, and only maps and unmaps end that wait.
+- One call may pause to resize, for about 0.1 s for each million pages, and hostile placement may make calls some 20 times slower than those on scattered pages.
+- A range may have 0 pages, and may end exactly at the top of the address space. Nothing wraps around, so an extent ends at the last frame.
+- A range call gives the first refusal that applies, even with a count of 0: misaligned, then too long, then already mapped. Too long names the range's first address, and already mapped names its lowest mapped page.
+- If both of a map's addresses are misaligned, the refusal names the page.
+- Asking for a gap that's longer than its range isn't refused. There's just none.
 - Mapping a page that's already mapped is refused, even to the same frame. To move a page, unmap it first.
 - Several pages may share a frame. The table keeps no permissions, and doesn't track which frames are in use.
-- If both of `map`'s addresses are misaligned, the refusal names the page.
-- The arena grows as it's needed, so `map` is never refused for lack of room. An empty table's arena takes no bytes. The root's entry isn't in the arena, so a table that's a single run may take none either, and its walks have a length of 0.
+- The arena grows as it's needed, so a map is never refused for lack of room. An empty table's arena takes no bytes. The root's entry isn't in the arena, so a table that's a single run may take none either, and its walks have a length of 0.
 - A node stops widening at 2^31 slots. Further pages go in nodes beneath or beside it.
-- A leaf spans less than 16 GiB. A larger dense region goes in a node, and may take an entry for each page.
+- A leaf spans less than 16 GiB. A larger dense region goes in a node, and if it was mapped page by page, it may take an entry for each page.
 - Two leaves that each have a guard share a node of two slots, though four would be half full.
-- A table's shape, and so its walk lengths and its size, can depend on the order in which pages came and went, and on their frames.
+- A table's shape, and so its walk lengths and its size, can depend on the order in which pages came and went, on their frames, and on which calls mapped them.
