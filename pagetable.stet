@@ -3,7 +3,8 @@
 pub module
 
 import ./tree/arena { Arena }
-import ./tree/entry { Entry, empty_entry }
+import ./tree/entry { Entry, empty_entry, number_of }
+import ./tree/extents
 import ./tree/leaf
 import ./tree/model as models { Model, everywhere, mapped, page_limit }
 import ./tree/rebuild
@@ -16,13 +17,17 @@ pub const page_size: u64 = entry.page_size
 // gap keeps repacking rare.
 pub const max_bytes_per_page = 128
 
+// Adjacent pages that are mapped to adjacent, rising frames: `Extent { page, frame, count }`.
+pub type Extent = extents.Extent
+
 // Why a call was refused, with the address that was at fault.
-pub type Refusal = misaligned(u64) | already_mapped(u64)
+pub type Refusal = misaligned(u64) | too_long(u64) | already_mapped(u64)
 
 Refusal is Shown {
   fn text(self) -> Text {
     match self {
       :misaligned(address) => "0x{address.hex(1)} isn't the start of a page"
+      :too_long(start) => "the range at 0x{start.hex(1)} is too long"
       :already_mapped(page) => "the page at 0x{page.hex(1)} is already mapped"
     }
   }
@@ -133,6 +138,17 @@ pub fn PageTable.unmap(edit self, page: u64) -> u64? fails Refusal {
   frame
 }
 
+// Returns the mapped pages of a range as extents, lowest first, each as long as it can be within
+// the range.
+pub fn PageTable.list_range(self, start: u64, count: u64) -> List<Extent> fails Refusal {
+  claim terminates
+  claim fails == not is_range(start, count)
+  claim if succeeds { @is_listed_by(result, start, count) }
+
+  (first, end) = page_numbers(start, count)
+  extents.list(@arena, @root, first, end, @model)
+}
+
 // Returns the number of nodes and lists that translating an address reads a slot from.
 pub fn PageTable.walk_length(self, address: u64) -> Int {
   claim 0 <= result <= 52
@@ -164,4 +180,42 @@ fn is_too_large(arena: Arena, page_count: Size) -> Bool {
 
 fn check_aligned(address: u64) fails Refusal {
   if address % page_size != 0 { fail :misaligned(address) }
+}
+
+// Checks a range, and returns the number of its first page and of the one after its last.
+fn page_numbers(start: u64, count: u64) -> (Int, Int) fails Refusal {
+  check_aligned(start)
+  if passes_the_top(start, count) { fail :too_long(start) }
+  (number_of(start), number_of(start) + Int(count))
+}
+
+fn passes_the_top(start: u64, count: u64) -> Bool { count > page_limit - number_of(start) }
+
+// Whether extents tell exactly what translates in a range, lowest first, and no two could be one.
+spec fn PageTable.is_listed_by(self, listed: [Extent], start: u64, count: u64) -> Bool {
+  extents.are_apart(listed)
+    and (every extent in listed {
+      extent.page % 4096 == 0
+        and start <= extent.page < extent.page + extent.count * 4096 <= start + count * 4096
+        and every address: u64 {
+          if is_in(address, extent.page, extent.count) {
+            @translate(address) is some(physical)
+              and physical == extent.frame + (address - extent.page)
+          }
+        }
+    })
+    and every address: u64 {
+      if is_in(address, start, count) and @translate(address) is not none {
+        any extent in listed { is_in(address, extent.page, extent.count) }
+      }
+    }
+}
+
+spec fn is_in(address: u64, start: u64, count: u64) -> Bool {
+  start <= address < start + count * 4096
+}
+
+// Whether some pages or frames start at an aligned address, and stay within the address space.
+spec fn is_range(start: u64, count: u64) -> Bool {
+  start % 4096 == 0 and start + count * 4096 <= 1 << 64
 }
