@@ -588,6 +588,25 @@ test "a range may reach the top of the address space, but not pass it" {
   expect pages.list_range(0x1001, each(0, all_pages)) fails :misaligned(0x1001)
 }
 
+test "a gap is the lowest that lies wholly inside its range" {
+  pages = five_single_pages()
+  expect pages.find_gap(0x1000, 8, 1) == 0x5000 and pages.find_gap(0x1000, 8, 2) == 0x7000
+  expect pages.find_gap(0x1000, 8, each(3, 9, u64.max_value())) is none
+  expect pages.find_gap(0x1000, each(0, 8), 0) == 0x1000
+  expect pages.find_gap(0x1001, 0, 0) fails :misaligned(0x1001)
+  expect pages.find_gap(0x1000, all_pages, 0) fails :too_long(0x1000)
+}
+
+test "a gap may reach the top of the address space" {
+  var pages = PageTable.new()
+  expect pages.find_gap(0, all_pages, all_pages) == 0
+  pages.map(0, 0)
+  expect pages.find_gap(0, all_pages, all_pages - 1) == 0x1000
+  pages.map(last_page, 0)
+  expect pages.find_gap(0, all_pages, all_pages - 1) is none
+  expect pages.find_gap(last_page, 1, 1) is none and pages.find_gap(last_page, 1, 0) == last_page
+}
+
 // Lists a range of the model, a page at a time.
 fn Twins.extents_in(self, start: u64, count: u64) -> List<Extent> {
   var listed = List<Extent>()
@@ -605,13 +624,28 @@ fn Twins.extents_in(self, start: u64, count: u64) -> List<Extent> {
   listed
 }
 
-type Call = map_singly | unmap_singly | list_range
+// Searches a range of the model, a page at a time.
+fn Twins.gap_in(self, start: u64, count: u64, gap_count: u64) -> u64? {
+  if gap_count == 0 { return start }
+  var free: u64 = 0
+  for n in 0..count {
+    free = if @model.has(start + n * 4096) { 0 } else { free + 1 }
+    if free == gap_count { return start + (n + 1 - free) * 4096 }
+  }
+
+  none
+}
+
+type Call = map_singly | unmap_singly | list_range | find_gap
 
 fn Twins.call(edit self, call: Call, start: u64, count: u64) {
   match call {
     :map_singly => for n in 0..count { @map(start + n * 4096) }
     :unmap_singly => for n in 0..count { @unmap(start + n * 4096) }
     :list_range => expect @pages.list_range(start, count) == @extents_in(start, count)
+    :find_gap => for gap_count in [0, 1, 2, 7, count / 2, count] {
+      expect @pages.find_gap(start, count, gap_count) == @gap_in(start, count, gap_count)
+    }
   }
 }
 
