@@ -607,10 +607,39 @@ test "a gap may reach the top of the address space" {
   expect pages.find_gap(last_page, 1, 1) is none and pages.find_gap(last_page, 1, 0) == last_page
 }
 
+test "unmapping a range passes over holes, and returns what was there" {
+  var pages = five_single_pages()
+  expect pages.unmap_range(0x2000, 4) == [extent(0x2000, 0x9000, 2), extent(0x4000, 0x20000, 1)]
+  expect pages.page_count == 2 and pages.find_gap(0x1000, 8, 3) == 0x2000
+  expect pages.unmap_range(0, all_pages) == [extent(0x1000, 0x8000, 1), extent(0x6000, 0x22000, 1)]
+  expect pages.page_count == 0 and pages.arena_bytes() == 0
+}
+
+fn PageTable.is_laid_out_as(self, other: PageTable) -> Bool {
+  @arena == other.arena and @root == other.root and @page_count == other.page_count
+}
+
+test "a range unmap that's refused, or finds nothing, changes nothing" {
+  var pages = five_single_pages()
+  before = copy pages
+  expect pages.unmap_range(0x1001, each(0, 1, all_pages)) fails :misaligned(0x1001)
+  expect pages.unmap_range(0x1000, all_pages) fails :too_long(0x1000)
+  expect pages.unmap_range(0x2000, 0) == [] and pages.unmap_range(0x5000, 1) == []
+  expect pages.is_laid_out_as(before)
+}
+
+test "a node narrows when a range unmap leaves it a quarter full" {
+  var pages = mapping(numbers_below(4096))
+  _ = pages.unmap_range(1025 * 4096, 4096)
+  expect audit.slots(pages.root) == 4096
+  _ = pages.unmap_range(16 * 4096, 4096)
+  expect audit.slots(pages.root) == 16
+}
+
 // Lists a range of the model, a page at a time.
 fn Twins.extents_in(self, start: u64, count: u64) -> List<Extent> {
   var listed = List<Extent>()
-  for page in @model.keys().filter(key => key >= start and (key - start) / 4096 < count).sorted() {
+  for page in @model.keys().filter(key => is_within(key, start, count)).sorted() {
     frame = @model[page]
     if listed.last() is some(last)
         and page / 4096 == last.page / 4096 + last.count
@@ -636,12 +665,24 @@ fn Twins.gap_in(self, start: u64, count: u64, gap_count: u64) -> u64? {
   none
 }
 
-type Call = map_singly | unmap_singly | list_range | find_gap
+fn Twins.unmap_range(edit self, start: u64, count: u64) {
+  expect @pages.unmap_range(start, count) == @extents_in(start, count)
+  gone = @model.keys().filter(page => is_within(page, start, count))
+  for page in gone { _ = @model.swap_remove(page) }
+  for page in gone { @compare_at(page) }
+}
+
+fn is_within(page: u64, start: u64, count: u64) -> Bool {
+  page >= start and (page - start) / 4096 < count
+}
+
+type Call = map_singly | unmap_singly | unmap_range | list_range | find_gap
 
 fn Twins.call(edit self, call: Call, start: u64, count: u64) {
   match call {
     :map_singly => for n in 0..count { @map(start + n * 4096) }
     :unmap_singly => for n in 0..count { @unmap(start + n * 4096) }
+    :unmap_range => @unmap_range(start, count)
     :list_range => expect @pages.list_range(start, count) == @extents_in(start, count)
     :find_gap => for gap_count in [0, 1, 2, 7, count / 2, count] {
       expect @pages.find_gap(start, count, gap_count) == @gap_in(start, count, gap_count)
@@ -671,4 +712,9 @@ test "range calls and single ones agree with the model" (
 
   twins.call(:list_range, 0, all_pages)
   twins.compare_repacked()
+  (middle, _) = places[0].any_range(reach, edit rng)
+  for start in [middle, 0] {
+    twins.unmap_range(start, all_pages - start / 4096)
+    twins.compare_pages()
+  }
 }

@@ -106,6 +106,23 @@ pub spec fn agree(a: Model, b: Model, area: Area) -> Bool {
   every page in area.first..area.end { a.get(page) == b.get(page) }
 }
 
+// Whether a model has lost the pages from `first` up to `end`, and is otherwise as it was.
+pub spec fn is_cleared(was: Model, now: Model, first: Int, end: Int) -> Bool {
+  every page: Int {
+    now.get(page) == if first <= page < end { none } else { was.get(page) }
+  }
+}
+
+pub spec fn without_range(model: Model, first: Int, end: Int) -> Model {
+  opaque
+
+  require 0 <= first, end <= page_limit
+  decreases max(end - first, 0)
+  claim is_cleared(model, result, first, end)
+
+  if end <= first { model } else { without_range(model, first, end - 1).without(end - 1) }
+}
+
 // Returns how many pages are mapped from `first` up to `end`.
 pub spec fn mapped(model: Model, first: Int, end: Int) -> Int {
   opaque
@@ -140,4 +157,24 @@ pub proof fn mapped_loses_one(model: Model, page: Int, first: Int, end: Int) {
   require model.get(page) is not none
   claim mapped(model.without(page), first, end)
     == mapped(model, first, end) - Int(first <= page < end)
+}
+
+proof fn mapped_agrees(a: Model, b: Model, first: Int, end: Int) {
+  require agree(a, b, Area { first, end })
+  claim mapped(a, first, end) == mapped(b, first, end)
+}
+
+// An edit to some pages changes the total by as much as it changes their own count.
+pub proof fn mapped_changes_within(was: Model, now: Model, first: Int, end: Int) {
+  require 0 <= first <= end <= page_limit
+  require every page: Int { first <= page < end or was.get(page) == now.get(page) }
+  claim mapped(now, 0, page_limit) - mapped(was, 0, page_limit)
+    == mapped(now, first, end) - mapped(was, first, end)
+
+  mapped_splits(was, 0, first, page_limit)
+  mapped_splits(was, first, end, page_limit)
+  mapped_splits(now, 0, first, page_limit)
+  mapped_splits(now, first, end, page_limit)
+  mapped_agrees(was, now, 0, first)
+  mapped_agrees(was, now, end, page_limit)
 }

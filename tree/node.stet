@@ -89,8 +89,8 @@ fn set_header(edit arena: Arena, node: Entry, counts: Header) {
   arena.nodes.store(node.block() - 1, [low, high])
 }
 
-// Counts a page that has come or gone beneath a node.
-pub fn cool(edit arena: Arena, node: Entry) {
+// Counts pages that have come or gone beneath a node.
+pub fn cool(edit arena: Arena, node: Entry, changes: Int) {
   proved require is_live(arena.nodes, node)
   claim is_live(arena.nodes, node) and arena.nodes.keeps_all_but(old arena.nodes, node.block())
   claim children_of(arena.nodes, node) == children_of(old arena.nodes, node)
@@ -98,8 +98,8 @@ pub fn cool(edit arena: Arena, node: Entry) {
   if not node.has_header() { return }
   var counts = header(arena, node)
   if counts.cooldown == 0 and counts.credit == 0 { return }
-  if counts.cooldown > 0 { counts.cooldown -= 1 }
-  if counts.credit > 0 { counts.credit += 1 }
+  counts.cooldown = max(counts.cooldown - changes, 0)
+  if counts.credit > 0 { counts.credit += changes }
   set_header(edit arena, node, counts)
 }
 

@@ -1,7 +1,7 @@
 // Walks and edits a tree of entries. An edit returns the entry that takes its subtree's place, and
 // leaves it to the caller to resize that one.
 import ./arena { Arena }
-import ./entry { Bit, Entry, empty_entry, highest_difference, max_width }
+import ./entry { Bit, Entry, empty_entry, highest_difference, max_width, number_of }
 import ./frames
 import ./leaf { is_page }
 import ./model as models { Area, Model, around, everywhere }
@@ -305,15 +305,44 @@ fn remove_at_leaf(
     return rebuild.resize_list(edit arena, tree, proof_only(fewer), area)
   }
 
-  (before, after) = leaf.around(tree, page)
+  cut_out(edit arena, tree, number_of(page), number_of(page) + 1, proof_only(fewer), area)
+}
+
+// Returns a tree of what's left of a run without the pages numbered from `first` up to `end`. The
+// model is the one that has lost them.
+pub fn cut_out(
+  edit arena: Arena,
+  run: Entry,
+  first: Int,
+  end: Int,
+  model: ProofOnly<Model>,
+  area: ProofOnly<Area>,
+) -> Entry {
+  proved require run.is_valid_leaf(), not run.is_list(), run.first() <= first < end <= run.end()
+  proved require area.is_aligned(),
+    models.is_all_of(run.area(), model, area),
+    models.is_vacant(model, first, end)
+  proved require leaf.is_run(model, run.first(), first, run.frame())
+  proved require leaf.is_run(model, end, run.end(), run.frame() + end - run.first())
+  claim holds(arena, result, model, area) and arena.keeps_outside(old arena, area)
+
+  before = leaf.part(run, run.first_number(), first)
+  after = leaf.part(run, end, run.end_number())
   if before.is_empty() { return after }
   if after.is_empty() { return before }
-  proof leaf.two_make_a_row(before, after, fewer)
-  rebuild.build(edit arena, [before, after], proof_only(fewer), area)
+  proof leaf.two_make_a_row(before, after, model)
+  rebuild.build(edit arena, [before, after], model, area)
 }
 
 // Stores what an edit left in one of a node's slots.
-fn record_change(edit arena: Arena, tree: Entry, slot: Int, below: Entry, model: ProofOnly<Model>) {
+pub fn record_change(
+  edit arena: Arena,
+  tree: Entry,
+  slot: Int,
+  below: Entry,
+  model: ProofOnly<Model>,
+  changes: Int = 1,
+) {
   proved require is_live(arena.nodes, tree),
     0 <= slot < tree.slot_count(),
     holds(arena, below, model, tree.slot_area(slot))
@@ -326,12 +355,12 @@ fn record_change(edit arena: Arena, tree: Entry, slot: Int, below: Entry, model:
   spec edited = arena
   proof subtree.spares_its_parent(old arena, edited, tree, slot)
   node.set_child(edit arena, tree, slot, resized)
-  node.cool(edit arena, tree)
+  node.cool(edit arena, tree, changes)
   proof subtree.still_holds(edited, arena, resized, model, model, tree.slot_area(slot))
 }
 
 // Replaces a node with its only child, whose guard then covers the node's bits too.
-fn collapse(edit arena: Arena, tree: Entry, model: ProofOnly<Model>) -> Entry {
+pub fn collapse(edit arena: Arena, tree: Entry, model: ProofOnly<Model>) -> Entry {
   proved require is_live(arena.nodes, tree),
     has_children(arena, tree, model, tree.slot_count()),
     occupancy(arena.nodes, tree) == 1

@@ -94,7 +94,7 @@ proof fn spares_a_sibling(before: Arena, after: Arena, parent: Entry, slot: Int,
 }
 
 // An edit to one slot leaves the others right.
-proof fn sets_one_child(
+pub proof fn sets_one_child(
   before: Arena,
   after: Arena,
   parent: Entry,
@@ -125,6 +125,38 @@ proof fn sets_one_child(
         parent.slot_area(other),
       )
     }
+  }
+}
+
+// An edit to a node's first few slots leaves later ones right, if their pages haven't changed.
+pub proof fn keeps_untouched_slots(
+  before: Arena,
+  after: Arena,
+  parent: Entry,
+  was: Model,
+  now: Model,
+  count: Int,
+  further: Int,
+) {
+  require parent.is_node(),
+    is_tree(before.nodes, before.lists, parent, was),
+    0 <= count <= further <= parent.slot_count()
+  require edits_slots(before, after, parent, 0, count), has_children(after, parent, now, count)
+  require agree(was, now, Area { first: parent.slot_first(count), end: parent.slot_first(further) })
+  claim has_children(after, parent, now, further)
+
+  prove every slot in count..further {
+    holds(after, child_of(after.nodes, parent, slot), now, parent.slot_area(slot))
+  } by {
+    goes_down(before, parent, was, slot)
+    still_holds(
+      before,
+      after,
+      child_of(before.nodes, parent, slot),
+      was,
+      now,
+      parent.slot_area(slot),
+    )
   }
 }
 

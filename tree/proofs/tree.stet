@@ -141,7 +141,7 @@ proof fn is_its_only_child(arena: Arena, tree: Entry, model: Model, slot: Int) {
   empty_slots_are_vacant(arena, tree, model, slot + 1, tree.slot_count())
 }
 
-proof fn empty_slots_are_vacant(arena: Arena, tree: Entry, model: Model, first: Int, end: Int) {
+pub proof fn empty_slots_are_vacant(arena: Arena, tree: Entry, model: Model, first: Int, end: Int) {
   require has_children(arena, tree, model, tree.slot_count()),
     0 <= first <= end <= tree.slot_count()
   require every slot in first..end { child_of(arena.nodes, tree, slot).is_empty() }
