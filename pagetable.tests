@@ -636,6 +636,32 @@ test "a node narrows when a range unmap leaves it a quarter full" {
   expect audit.slots(pages.root) == 16
 }
 
+test "a range is mapped whole or not at all" {
+  var pages = PageTable.new()
+  pages.map_range(0x10000, 3, 0x50000)
+  expect pages.translate(0x12abc) == 0x52abc
+  before = copy pages
+  expect pages.map_range(0xe000, each(8, 1 << 28), 0x90000) fails :already_mapped(0x10000)
+  expect pages.map_range(0x11000, 8, 0x90000) fails :already_mapped(0x11000)
+  expect pages.translate(each(0xe000, 0xffff, 0x13000)) is none
+  expect pages.page_count == 3 and pages.is_laid_out_as(before)
+}
+
+test "a range map gives the first refusal that applies" {
+  var pages = PageTable.new()
+  pages.map_range(0xffff_ffff_ffff_e000, 2, 0)
+  expect pages.translate(u64.max_value()) == 0x1fff
+  before = copy pages
+
+  pages.map_range(0xffff_ffff_ffff_e000, 0, 0)
+  expect pages.map_range(0xffff_ffff_ffff_e000, 3, 0) fails :too_long(0xffff_ffff_ffff_e000)
+  expect pages.map_range(0, 2, last_page) fails :too_long(0)
+  expect pages.map_range(0, each((1 << 28) + 1, u64.max_value()), 0) fails :too_long(0)
+  expect pages.map_range(0x1001, each(0, all_pages), 0x2002) fails :misaligned(0x1001)
+  expect pages.map_range(0x1000, each(0, all_pages), 0x2002) fails :misaligned(0x2002)
+  expect pages.page_count == 2 and pages.is_laid_out_as(before)
+}
+
 // Lists a range of the model, a page at a time.
 fn Twins.extents_in(self, start: u64, count: u64) -> List<Extent> {
   var listed = List<Extent>()
@@ -665,6 +691,23 @@ fn Twins.gap_in(self, start: u64, count: u64, gap_count: u64) -> u64? {
   none
 }
 
+fn Twins.map_range(edit self, start: u64, count: u64) {
+  frame = @frame_for(start)
+  refusal: Refusal? = if frame / 4096 + count > all_pages {
+    :too_long(start)
+  } else {
+    @extents_in(start, count).first().map(lowest => Refusal.already_mapped(lowest.page))
+  }
+
+  @pages.map_range(start, count, frame) catch given {
+    expect refusal == given
+    return
+  }
+
+  expect refusal is none
+  for n in 0..count { @model[start + n * 4096] = frame + n * 4096 }
+}
+
 fn Twins.unmap_range(edit self, start: u64, count: u64) {
   expect @pages.unmap_range(start, count) == @extents_in(start, count)
   gone = @model.keys().filter(page => is_within(page, start, count))
@@ -676,12 +719,13 @@ fn is_within(page: u64, start: u64, count: u64) -> Bool {
   page >= start and (page - start) / 4096 < count
 }
 
-type Call = map_singly | unmap_singly | unmap_range | list_range | find_gap
+type Call = map_singly | unmap_singly | map_range | unmap_range | list_range | find_gap
 
 fn Twins.call(edit self, call: Call, start: u64, count: u64) {
   match call {
     :map_singly => for n in 0..count { @map(start + n * 4096) }
     :unmap_singly => for n in 0..count { @unmap(start + n * 4096) }
+    :map_range => @map_range(start, count)
     :unmap_range => @unmap_range(start, count)
     :list_range => expect @pages.list_range(start, count) == @extents_in(start, count)
     :find_gap => for gap_count in [0, 1, 2, 7, count / 2, count] {
