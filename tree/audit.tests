@@ -43,7 +43,7 @@ fn check_entry(arena: Arena, tree: Entry, edit totals: Totals) {
     return
   }
 
-  var occupied = 0, unguarded = 0
+  var occupied = 0, unguarded = 0, solid_slots = 0
   for slot in 0..tree.slot_count() {
     child = node.child(arena, tree, slot)
     if child.is_empty() { continue }
@@ -51,17 +51,21 @@ fn check_entry(arena: Arena, tree: Entry, edit totals: Totals) {
     expect child.start() >> tree.shift() == (tree.start() >> tree.shift()) + u64(slot)
     occupied += 1
     if child.top() == tree.shift() { unguarded += 1 }
+    if child.is_solid() and child.span() == 1 << (tree.shift() - 12) { solid_slots += 1 }
     check_entry(arena, child, edit totals)
   }
 
   expect occupied >= 2
   counts = node.header(arena, tree)
   expect counts.occupied == occupied and counts.unguarded == unguarded
+  expect counts.solid_slots <= solid_slots
+  if tree.has_header() and tree.slot_count() < 256 { expect counts.solid_slots == solid_slots }
   if counts.cooldown == 0 {
     expect 4 * occupied > tree.slot_count()
     expect occupied + unguarded < tree.slot_count()
       or tree.shift() == 12
       or is_leaf_pair(arena, tree)
+      or solid_slots >= 16
   }
 
   totals.nodes[(tree.start(), tree.shift(), tree.width())] = Fill {

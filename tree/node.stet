@@ -4,6 +4,7 @@ import ./arena { Arena }
 import ./entry { Bit, Entry, Shape, Width, empty_entry }
 import ./model { around }
 import ./pool { Held, Pool }
+import ./solid
 
 pub data Header {
   // The number of slots that aren't empty.
@@ -16,10 +17,17 @@ pub data Header {
   // starting from 1, to pay for taking that one apart. Any other node has no need to, and this
   // stays at 0.
   credit: Int,
+  // At least this many slots are each filled by a solid run.
+  solid_slots: Int = 0,
 }
 
-// A header has 32 bits for each count. A cooldown or a credit that would need more stops here.
-const max_changes = 0xffff_ffff
+// A header has 32 bits for each of its first two counts, and 24 for each of the next two. A
+// cooldown or a credit that would need more stops here.
+const max_changes = 0xff_ffff
+
+// A count of solid runs is only compared with small numbers, so it has 8 bits. Once it has been
+// stopped here it may be too low, until a rebuild counts again.
+const max_tally = 0xff
 
 pub inline fn header(arena: Arena, node: Entry) -> Header {
   claim if is_live(arena.nodes, node) { result.occupied == occupancy(arena.nodes, node) }
@@ -29,8 +37,9 @@ pub inline fn header(arena: Arena, node: Entry) -> Header {
   Header {
     occupied: Int(low & 0xffff_ffff),
     unguarded: Int(low >> 32),
-    cooldown: Int(high & 0xffff_ffff),
-    credit: Int(high >> 32),
+    cooldown: Int(high & max_changes),
+    credit: Int(high >> 24 & max_changes),
+    solid_slots: Int(high >> 48 & max_tally),
   }
 }
 
@@ -85,7 +94,9 @@ fn set_header(edit arena: Arena, node: Entry, counts: Header) {
     and after.header[0] & 0xffff_ffff == counts.occupied
 
   low = u64(counts.occupied) | u64(counts.unguarded) << 32
-  high = u64(min(counts.cooldown, max_changes)) | u64(min(counts.credit, max_changes)) << 32
+  high = u64(min(counts.cooldown, max_changes))
+    | u64(min(counts.credit, max_changes)) << 24
+    | u64(counts.solid_slots.clamp(0, max_tally)) << 48
   arena.nodes.store(node.block() - 1, [low, high])
 }
 
@@ -161,6 +172,8 @@ pub fn set_child(edit arena: Arena, node: Entry, slot: Int, after: Entry) {
     var counts = header(arena, node)
     counts.occupied += Int(before.is_empty()) - Int(after.is_empty())
     counts.unguarded += Int(is_unguarded(after, node)) - Int(is_unguarded(before, node))
+    counts.solid_slots += Int(solid.fills_its_slot(after, node))
+      - Int(solid.fills_its_slot(before, node))
     set_header(edit arena, node, counts)
   }
 

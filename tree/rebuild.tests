@@ -81,3 +81,25 @@ fn spread_out(n: Int) -> u64 {
   for bit in 0..6 { spread |= u64((n >> bit) & 1) << (4 * bit + 3) }
   spread
 }
+
+fn solid_run(first: Int, end: Int) -> Entry {
+  Entry.run(u64(first) * 4096, end - first, u64(first) * 4096, is_solid: true)
+}
+
+test "a hole in a solid run takes 32 slots for each five bits, and no list" {
+  // A hole at the edge of a slot needs no node beneath it.
+  (hole, levels) = each((1, 4), (0x5_4321, 4), (1 << 19, 1))
+  var arena = Arena { allowance: 1 << 30 }
+  pieces = [solid_run(0, hole), solid_run(hole + 1, 1 << 20)]
+  root = build(edit arena, pieces, proof_only(Model()), proof_only(everywhere()))
+  totals = audit.check(arena, root)
+  expect totals.pages == (1 << 20) - 1 and totals.lists.is_empty()
+  expect totals.nodes.values().map(fill => fill.slots) == List.filled(levels, 32)
+}
+
+test "solid runs that continue each other merge without an allowance" {
+  var arena = Arena {}
+  pieces = [solid_run(5, 1000), Entry.page(1000 * 4096, 1000 * 4096), solid_run(1001, 9000)]
+  expect build(edit arena, pieces, proof_only(Model()), proof_only(everywhere()))
+    == solid_run(5, 9000)
+}
