@@ -662,6 +662,59 @@ test "a range map gives the first refusal that applies" {
   expect pages.page_count == 2 and pages.is_laid_out_as(before)
 }
 
+const tib_start: u64 = 0x7f12_3456_7000
+const tib_pages: u64 = 1 << 28
+
+fn one_range(start: u64, count: u64) -> PageTable {
+  var pages = PageTable.new()
+  pages.map_range(start, count, 0x1000)
+  pages
+}
+
+test "a range of 1 TiB stays small when a page is cut out of it" {
+  var pages = one_range(tib_start, tib_pages)
+  expect pages.page_count == 1 << 28 and pages.arena_bytes() < 30_000
+  expect pages.unmap(0x7f92_3456_7000) == 0x80_0000_1000
+  expect pages.arena_bytes() < 30_000
+  both = [
+    extent(tib_start, 0x1000, 1 << 27),
+    extent(0x7f92_3456_8000, 0x80_0000_2000, (1 << 27) - 1),
+  ]
+  expect pages.list_range(0, all_pages) == both
+  expect pages.find_gap(tib_start, tib_pages, 1) == 0x7f92_3456_7000
+  expect pages.unmap_range(0, all_pages) == both
+  expect pages.page_count == 0 and pages.arena_bytes() == 0
+}
+
+test "a large range may end at the top of both address spaces" {
+  count = each(65, (1 << 22) + 1, tib_pages)
+  start = 0 -% count * 4096
+  var pages = PageTable.new()
+  pages.map_range(start, count, start)
+  expect pages.translate(u64.max_value()) == u64.max_value() and pages.translate(start - 1) is none
+  expect pages.list_range(0, all_pages) == [extent(start, start, count)]
+}
+
+test "a large range doesn't become a list, however much allowance there is" {
+  var pages = one_range(tib_start, 1 << 19)
+  pages.arena.allowance = 1 << 40
+  pages.map(tib_start - 4096, each(0, last_page))
+  pages.map(tib_start + (4096 << 19), each(0x1000 + (4096 << 19), last_page))
+  _ = pages.unmap(tib_start + 4096 * 12_345)
+  expect pages.arena_bytes() < 10_000
+}
+
+test "a large range doesn't take a slot for each page in a hole among dense ones" {
+  var pages = PageTable.new()
+  for number in numbers_below(4096) { pages.map(number * 4096, 0) }
+  _ = pages.unmap_range(1001 * 4096, 2000)
+  pages.map_range(1001 * 4096, 2000, 0x5000)
+  expect audit.slots(pages.root) <= 256
+  expect audit.check(pages.arena, pages.root).pages == 4096
+  expect pages.list_range(1000 * 4096, 2002)
+    == [extent(1000 * 4096, 0, 1), extent(1001 * 4096, 0x5000, 2000), extent(3001 * 4096, 0, 1)]
+}
+
 // Lists a range of the model, a page at a time.
 fn Twins.extents_in(self, start: u64, count: u64) -> List<Extent> {
   var listed = List<Extent>()

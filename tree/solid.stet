@@ -5,6 +5,13 @@ import ./entry { Entry, offset_bits }
 import ./leaf { covers, is_mapped_run }
 import ./model as models { Area, Model, around }
 
+// A shorter range is mapped page by page, so that it can share a list with its neighbors.
+pub const min_pages = 65
+
+// A range may be too long for one entry, so it's mapped in *chunks*, which end at each multiple of
+// 8 GiB.
+pub const chunk_shift = 33
+
 // A solid run would keep a node half full at any width, until it had a slot for each page. So a
 // node stops widening once solid runs fill this many of its slots. A hole in one then takes a node
 // of 32 slots for each five bits of the run's length.

@@ -204,7 +204,14 @@ pub fn insert(
   if tree.is_empty() { return page }
   if not tree.is_node() { return insert_at_leaf(edit arena, tree, page, model, area) }
   proof misses_just_outside(tree, page.start())
-  slot = tree.slot_for(page.start()) else return insert_beside(edit arena, tree, page, model, area)
+  slot = tree.slot_for(page.start()) else return insert_beside(
+    edit arena,
+    tree,
+    page,
+    proof_only(model.without(page.first())),
+    model,
+    area,
+  )
 
   proof subtree.goes_down(arena, tree, model.without(page.first()), slot)
   below =
@@ -272,7 +279,17 @@ fn insert_at_leaf(
     and not result.is_empty()
     and arena.keeps_outside(old arena, area)
 
-  if leaf.is_far(tree, page.start()) { return insert_beside(edit arena, tree, page, model, area) }
+  if leaf.is_far(tree, page.start()) {
+    return insert_beside(
+      edit arena,
+      tree,
+      page,
+      proof_only(model.without(page.first())),
+      model,
+      area,
+    )
+  }
+
   if leaf.add(edit arena, tree, page, model) is some(longer) { return longer }
 
   both = if page.start() < tree.start() { [page, tree] } else { [tree, page] }
@@ -282,7 +299,8 @@ fn insert_at_leaf(
     return rebuild.build(edit arena, both, model, area)
   }
 
-  leaf.merge(edit arena, both, model) else insert_beside(edit arena, tree, page, model, area)
+  leaf.merge(edit arena, both, model)
+    else insert_beside(edit arena, tree, page, proof_only(model.without(page.first())), model, area)
 }
 
 fn remove_at_leaf(
@@ -382,55 +400,51 @@ pub fn collapse(edit arena: Arena, tree: Entry, model: ProofOnly<Model>) -> Entr
   survivor
 }
 
-// Adds a page that doesn't match a tree's guard.
-fn insert_beside(
+// Adds a run that's wholly on the other side of one bit of a tree's guard.
+pub fn insert_beside(
   edit arena: Arena,
   tree: Entry,
-  page: Entry,
-  model: ProofOnly<Model>,
+  run: Entry,
+  was: ProofOnly<Model>,
+  now: ProofOnly<Model>,
   area: ProofOnly<Area>,
 ) -> Entry {
-  proved require holds(arena, tree, model.without(page.first()), area), not tree.is_empty()
-  proved require is_page(page, model), area.has(page.first()), area.is_aligned()
-  proved require tree.start() != page.start(),
-    highest_difference(tree.start(), page.start()) >= tree.top()
-  claim holds(arena, result, model, area) and arena.keeps_outside(old arena, area)
+  proved require holds(arena, tree, was, area), not tree.is_empty()
+  proved require leaf.is_new_run(run, was, now), area.has(run.first()), area.is_aligned()
+  proved require tree.start() != run.start(),
+    highest_difference(tree.start(), run.start()) >= max(tree.top(), run.top())
+  claim holds(arena, result, now, area) and arena.keeps_outside(old arena, area)
 
   // Apart from a rebuild, this is the only way that a node is made.
   claim result.is_node() and 2 * occupancy(arena.nodes, result) >= result.slot_count()
 
-  spec fewer = model.without(page.first())
-  bit = highest_difference(tree.start(), page.start())
-  proof parts_at(tree, page, area, bit)
+  bit = highest_difference(tree.start(), run.start())
+  proof parts_at(tree, run, area, bit)
   can_widen = tree.is_node()
     and bit == tree.top()
+    and run.top() <= tree.shift()
     and tree.width() < max_width
     and node.is_half_full(node.occupied(arena, tree) + 1, tree.width() + 1)
 
   parent = if can_widen {
-    widen_upward(edit arena, tree, proof_only(fewer))
+    widen_upward(edit arena, tree, was)
   } else {
-    split_guard(edit arena, tree, bit, proof_only(fewer))
+    split_guard(edit arena, tree, bit, max(tree.top(), run.top()), was)
   }
 
   spec made = arena
-  spec slot = node.slot_of(parent, page.start())
-  proof entry.slot_for_finds_the_area(parent, page.start())
-  proof subtree.has_the_child(made, parent, fewer, parent.slot_count(), slot)
+  spec slot = node.slot_of(parent, run.start())
+  proof {
+    entry.slot_for_finds_the_area(parent, run.start())
+    entry.slot_is_around(parent, slot, run.first())
+    entry.is_within_its_prefix(run, parent.shift())
+    subtree.has_the_child(made, parent, was, parent.slot_count(), slot)
+  }
+
   prove child_of(made.nodes, parent, slot).is_empty()
-  node.adopt(edit arena, parent, page)
-  proof subtree.becomes_a_child(
-    made,
-    made,
-    arena,
-    parent,
-    slot,
-    page,
-    fewer,
-    model,
-    parent.slot_count(),
-  )
-  proof subtree.is_its_children(arena, parent, model)
+  node.adopt(edit arena, parent, run)
+  proof subtree.becomes_a_child(made, made, arena, parent, slot, run, was, now, parent.slot_count())
+  proof subtree.is_its_children(arena, parent, now)
   parent
 }
 
@@ -442,7 +456,8 @@ fn widen_upward(edit arena: Arena, tree: Entry, model: ProofOnly<Model>) -> Entr
     holds(arena, tree, model, around(tree.first(), tree.top() - 11))
   claim is_fork(arena, result, model, tree.first(), tree.top())
     and arena.keeps_outside(old arena, result.area())
-  claim result.width() == tree.width() + 1
+  claim result.shift() == tree.shift()
+    and result.width() == tree.width() + 1
     and occupancy(arena.nodes, result) == occupancy(old arena.nodes, tree)
 
   cooldown = node.cooldown(arena, tree)
@@ -512,17 +527,25 @@ fn widen_upward(edit arena: Arena, tree: Entry, model: ProofOnly<Model>) -> Entr
 }
 
 // Returns a new node above a tree, whose index begins at this bit of the tree's guard.
-fn split_guard(edit arena: Arena, tree: Entry, bit: Bit, model: ProofOnly<Model>) -> Entry {
+fn split_guard(
+  edit arena: Arena,
+  tree: Entry,
+  bit: Bit,
+  lowest_shift: Int,
+  model: ProofOnly<Model>,
+) -> Entry {
   proved require not tree.is_empty(),
-    bit >= max(tree.top(), 12),
+    bit >= lowest_shift >= max(tree.top(), 12),
     holds(arena, tree, model, around(tree.first(), bit - 11))
   claim is_fork(arena, result, model, tree.first(), bit)
     and arena.keeps_outside(old arena, result.area())
-  claim result.width() <= 2 and occupancy(arena.nodes, result) == 1
+  claim result.shift() >= lowest_shift
+    and result.width() <= 2
+    and occupancy(arena.nodes, result) == 1
 
   // Two children make four slots half full, so the node takes a second bit if the guard has one.
   // Two leaves would gain nothing from that.
-  shift = if tree.is_node() { max(bit - 1, tree.top()) } else { bit }
+  shift = if tree.is_node() { max(bit - 1, lowest_shift) } else { bit }
 
   // The new node may be rebuilt at once, but mustn't take apart what's still cooling beneath it.
   credit = Int(node.cooldown(arena, tree) > 0 or node.credit(arena, tree) > 0)

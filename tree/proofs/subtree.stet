@@ -272,6 +272,41 @@ pub proof fn stay_trees(before: Arena, after: Arena, trees: [Entry], model: Mode
   }
 }
 
+// A new run can go in a row of leaves, before the first that starts after it.
+pub proof fn joins_the_row(
+  arena: Arena,
+  leaves: [Entry],
+  at: Int,
+  run: Entry,
+  was: Model,
+  now: Model,
+  area: Area,
+) {
+  require leaf.covers(leaves, was, area), are_trees(arena, leaves, was), 0 <= at <= leaves.size
+  require leaf.is_new_run(run, was, now), area.contains(run.area())
+  require every other in leaves {
+    not other.is_node() and (other.end() <= run.first() or run.end() <= other.first())
+  }
+
+  require at == 0 or leaves[at - 1].first() <= run.first(),
+    at == leaves.size or leaves[at].first() > run.first()
+
+  spec longer = leaves[..at] + [run] + leaves[at..]
+  claim leaf.covers(longer, now, area) and are_trees(arena, longer, now)
+
+  prove every other in 0..leaves.size { is_tree(arena.nodes, arena.lists, leaves[other], now) } by {
+    leaf.still_maps(arena.lists, arena.lists, leaves[other], was, now)
+  }
+
+  prove every other in 0..at { leaves[other].end() <= run.first() } by {
+    leaf.is_in_order(leaves, was, other, at - 1)
+  }
+
+  prove every other in at..leaves.size { run.end() <= leaves[other].first() } by {
+    leaf.is_in_order(leaves, was, at, other)
+  }
+}
+
 // No subtree is all holes.
 pub proof fn has_a_page(arena: Arena, tree: Entry, model: Model) {
   require is_tree(arena.nodes, arena.lists, tree, model)
