@@ -58,7 +58,7 @@ fn check_entry(arena: Arena, tree: Entry, edit totals: Totals) {
   expect occupied >= 2
   counts = node.header(arena, tree)
   expect counts.occupied == occupied and counts.unguarded == unguarded
-  expect counts.solid_slots <= solid_slots
+  expect counts.solid_slots <= solid_slots and 2 * counts.solid_pairs <= solid_slots
   if tree.has_header() and tree.slot_count() < 256 { expect counts.solid_slots == solid_slots }
   if counts.cooldown == 0 {
     expect 4 * occupied > tree.slot_count()

@@ -181,6 +181,7 @@ pub fn Entry.low_bits(self, number: u64) -> Int { Int(number & ((1 << @width()) 
 // These are for leaves.
 pub fn Entry.span(self) -> Span { Int((@tag <<% 12 | @target >> 52) & max_span) }
 pub fn Entry.is_list(self) -> Bool { @tag & kind_mask == list_kind }
+pub fn Entry.is_run(self) -> Bool { not @is_node() and not @is_list() }
 
 pub fn Entry.with_span(self, span: Span) -> Entry {
   claim result.is_like(self) and result.first() == @first() and result.span() == span

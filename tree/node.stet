@@ -19,6 +19,8 @@ pub data Header {
   credit: Int,
   // At least this many slots are each filled by a solid run.
   solid_slots: Int = 0,
+  // At least this many pairs of those would be one run, in a node of half as many slots.
+  solid_pairs: Int = 0,
 }
 
 // A header has 32 bits for each of its first two counts, and 24 for each of the next two. A
@@ -40,6 +42,7 @@ pub inline fn header(arena: Arena, node: Entry) -> Header {
     cooldown: Int(high & max_changes),
     credit: Int(high >> 24 & max_changes),
     solid_slots: Int(high >> 48 & max_tally),
+    solid_pairs: Int(high >> 56),
   }
 }
 
@@ -97,6 +100,7 @@ fn set_header(edit arena: Arena, node: Entry, counts: Header) {
   high = u64(min(counts.cooldown, max_changes))
     | u64(min(counts.credit, max_changes)) << 24
     | u64(counts.solid_slots.clamp(0, max_tally)) << 48
+    | u64(counts.solid_pairs.clamp(0, max_tally)) << 56
   arena.nodes.store(node.block() - 1, [low, high])
 }
 
@@ -172,8 +176,14 @@ pub fn set_child(edit arena: Arena, node: Entry, slot: Int, after: Entry) {
     var counts = header(arena, node)
     counts.occupied += Int(before.is_empty()) - Int(after.is_empty())
     counts.unguarded += Int(is_unguarded(after, node)) - Int(is_unguarded(before, node))
-    counts.solid_slots += Int(solid.fills_its_slot(after, node))
-      - Int(solid.fills_its_slot(before, node))
+    if before.is_solid() or after.is_solid() {
+      partner = child(arena, node, slot ^ 1)
+      counts.solid_slots += Int(solid.fills_its_slot(after, node))
+        - Int(solid.fills_its_slot(before, node))
+      counts.solid_pairs += Int(solid.is_pair(after, partner, node))
+        - Int(solid.is_pair(before, partner, node))
+    }
+
     set_header(edit arena, node, counts)
   }
 
