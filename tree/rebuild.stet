@@ -41,7 +41,7 @@ pub fn is_due(arena: Arena, tree: Entry) -> Bool {
 // filled, or when they've come after it was built.
 fn has_needless_cuts(arena: Arena, tree: Entry, counts: Header) -> Bool {
   if counts.solid_slots == 0 { return false }
-  if counts.solid_pairs >= solid.too_many_slots { return true }
+  if is_too_fine(counts) { return true }
 
   // A node that's too small for that goes when one run could take its place.
   if tree.slot_count() > 2 * solid.too_many_slots { return false }
@@ -61,6 +61,8 @@ fn has_needless_cuts(arena: Arena, tree: Entry, counts: Header) -> Bool {
 
   true
 }
+
+pub fn is_too_fine(counts: Header) -> Bool { counts.solid_pairs >= solid.too_many_slots }
 
 // Whether there are just two leaves, which would each have a guard in a node of two slots. Four
 // slots would be half full, but would shorten no walk, and most nodes of a sparse table are like
