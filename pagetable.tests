@@ -754,6 +754,15 @@ test "a large range that comes and goes can't keep the crowds beside it resizing
   expect resizes <= 4
 }
 
+test "the arena shrinks as pages leave from beside a large range" {
+  var pages = one_range(tib_start, tib_pages), rng = random.new(1)
+  crowd = Set.of(List.filled_by(20_000, _ => tib_start - u64(rng.between(1, 1 << 22)) * 4096))
+  for page in crowd { pages.map(page, 0) }
+  expect pages.arena_bytes() > 500_000
+  for page in crowd { _ = pages.unmap(page) }
+  expect pages.arena_bytes() < 100_000
+}
+
 // Lists a range of the model, a page at a time.
 fn Twins.extents_in(self, start: u64, count: u64) -> List<Extent> {
   var listed = List<Extent>()

@@ -14,6 +14,12 @@ pub data Arena {
 // Returns the arena's size, with its free blocks.
 pub fn Arena.bytes(self) -> Int { @nodes.bytes() + @lists.bytes() }
 
+// Whether over three quarters of the arena is free, and that's enough to be worth a repack.
+pub fn Arena.is_mostly_free(self) -> Bool {
+  free = @nodes.free_bytes() + @lists.free_bytes()
+  free > 1 << 16 and 4 * free > 3 * @bytes()
+}
+
 // Whether every block is as it was, unless it's for some of these pages.
 pub spec fn Arena.keeps_outside(self, before: Arena, area: Area) -> Bool {
   @nodes.keeps_outside(before.nodes, area) and @lists.keeps_outside(before.lists, area)

@@ -102,6 +102,8 @@ pub fn Pool.with_room(cells: Size) -> Pool<words> {
 // Returns the size of all the cells, whether they're in use or free.
 pub fn Pool.bytes(self) -> Int { @cells.size * words * 8 }
 
+pub fn Pool.free_bytes(self) -> Int { @free_cells * words * 8 }
+
 // Whether more than a third of the cells are free.
 pub fn Pool.is_wasteful(self) -> Bool { 3 * @free_cells > @cells.size }
 
