@@ -513,7 +513,11 @@ fn is_same_list(earlier: Entry, later: Entry) -> Bool {
 // Maps or unmaps a page, and expects each node or list that's new to be at least half full.
 fn Twins.change(edit self, page: u64, is_mapping: Bool, edit before: audit.Totals) {
   if is_mapping { @map(page) } else { @unmap(page) }
-  after = audit.check(@pages.arena, @pages.root)
+  @pages.expect_new_parts_half_full(edit before)
+}
+
+fn PageTable.expect_new_parts_half_full(self, edit before: audit.Totals) {
+  after = audit.check(@arena, @root)
   for key, fill in after.nodes { expect before.nodes.has(key) or fill.is_half_full() }
   for (list, fill) in after.lists {
     expect fill.is_half_full() or before.lists.any(((earlier, _)) => is_same_list(earlier, list))
@@ -767,17 +771,20 @@ test "the arena shrinks as pages leave from beside a large range" {
 fn Twins.extents_in(self, start: u64, count: u64) -> List<Extent> {
   var listed = List<Extent>()
   for page in @model.keys().filter(key => is_within(key, start, count)).sorted() {
-    frame = @model[page]
-    if listed.last() is some(last)
-        and page / 4096 == last.page / 4096 + last.count
-        and frame / 4096 == last.frame / 4096 + last.count {
-      listed[listed.size - 1].count += 1
-    } else {
-      listed.push(extent(page, frame, 1))
-    }
+    append_extent(edit listed, extent(page, @model[page], 1))
   }
 
   listed
+}
+
+fn append_extent(edit listed: List<Extent>, next: Extent) {
+  if listed.last() is some(last)
+      and next.page / 4096 == last.page / 4096 + last.count
+      and next.frame / 4096 == last.frame / 4096 + last.count {
+    listed[listed.size - 1].count += next.count
+  } else {
+    listed.push(next)
+  }
 }
 
 // Searches a range of the model, a page at a time.
@@ -792,6 +799,11 @@ fn Twins.gap_in(self, start: u64, count: u64, gap_count: u64) -> u64? {
   none
 }
 
+fn PageTable.try_to_map(edit self, range: Extent) -> Refusal? {
+  @map_range(range.page, range.count, range.frame) catch refusal { return refusal }
+  none
+}
+
 fn Twins.map_range(edit self, start: u64, count: u64) {
   frame = @frame_for(start)
   refusal: Refusal? = if frame / 4096 + count > all_pages {
@@ -800,12 +812,8 @@ fn Twins.map_range(edit self, start: u64, count: u64) {
     @extents_in(start, count).first().map(lowest => Refusal.already_mapped(lowest.page))
   }
 
-  @pages.map_range(start, count, frame) catch given {
-    expect refusal == given
-    return
-  }
-
-  expect refusal is none
+  expect @pages.try_to_map(extent(start, frame, count)) == refusal
+  if refusal is not none { return }
   for n in 0..count { @model[start + n * 4096] = frame + n * 4096 }
 }
 
@@ -861,5 +869,77 @@ test "range calls and single ones agree with the model" (
   for start in [middle, 0] {
     twins.unmap_range(start, all_pages - start / 4096)
     twins.compare_pages()
+  }
+}
+
+// A Map can't hold ranges of up to 1 TiB, so their model is what's left of each, in order.
+type Ranges { kept: List<Extent> = [] }
+
+fn end_of(stretch: Extent) -> u64 { stretch.page / 4096 + stretch.count }
+
+// Returns what lies among the pages numbered from `first` up to `end`.
+fn Ranges.between(self, first: u64, end: u64) -> List<Extent> {
+  var listed = List<Extent>()
+  for range in @kept {
+    low = max(first, range.page / 4096)
+    high = min(end, end_of(range))
+    if low < high {
+      append_extent(
+        edit listed,
+        extent(low * 4096, range.frame + (low * 4096 - range.page), high - low),
+      )
+    }
+  }
+
+  listed
+}
+
+fn Ranges.replace(edit self, first: u64, end: u64, middle: List<Extent>) {
+  @kept = @between(0, first) + middle + @between(end, all_pages)
+}
+
+// Returns a range of any size, which often starts or ends at or near the edge of an earlier one.
+fn Ranges.any_range(self, edit rng: random.Rng) -> (u64, u64) {
+  edges = @kept.map(range => range.page / 4096)
+    + @kept.map(end_of)
+    + [Neighborhood.all[rng.below(4)].start / 4096]
+  count = rng.between(1, 1 << rng.between(0, 28))
+  reach = if rng.chance(0.4) { 0 } else { 1 << rng.below(30) }
+  near = Int(edges[rng.below(edges.size)]) + rng.between(-reach, reach) - count * rng.below(2)
+  first = near.clamp(0, Int(all_pages) - count)
+  (u64(first), u64(first + count))
+}
+
+fn Ranges.compare(self, pages: PageTable) {
+  expect pages.list_range(0, all_pages) == @between(0, all_pages)
+  expect pages.page_count == @kept.sum(range => range.count)
+  for range in @kept {
+    last = range.count * 4096 - 1
+    expect pages.translate(range.page) == range.frame
+    expect pages.translate(range.page + last) == range.frame + last
+  }
+}
+
+test "ranges of every size agree with their model, stay small, and make half-full nodes" (
+  seed: u64,
+) {
+  var rng = random.new(seed), pages = PageTable.new(), model = Ranges {}, before = audit.Totals {}
+  for call in 1..=50 {
+    (first, end) = model.any_range(edit rng)
+    there = model.between(first, end)
+    wanted = extent(first * 4096, if rng.chance(0.7) { first * 4096 } else { 0 }, end - first)
+    if rng.chance(0.3) {
+      expect pages.unmap_range(wanted.page, wanted.count) == there
+      model.replace(first, end, [])
+    } else if there.first() is some(lowest) {
+      expect pages.try_to_map(wanted) == Refusal.already_mapped(lowest.page)
+    } else {
+      pages.map_range(wanted.page, wanted.count, wanted.frame)
+      model.replace(first, end, [wanted])
+    }
+
+    model.compare(pages)
+    pages.expect_new_parts_half_full(edit before)
+    expect pages.arena_bytes() <= 32_000 * call
   }
 }
