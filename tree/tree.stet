@@ -203,6 +203,7 @@ pub fn insert(
 
   if tree.is_empty() { return page }
   if not tree.is_node() { return insert_at_leaf(edit arena, tree, page, model, area) }
+  proof entry.a_page_is_all_prefix(page)
   proof misses_just_outside(tree, page.start())
   slot = tree.slot_for(page.start()) else return insert_beside(
     edit arena,
@@ -279,6 +280,7 @@ fn insert_at_leaf(
     and not result.is_empty()
     and arena.keeps_outside(old arena, area)
 
+  proof entry.a_page_is_all_prefix(page)
   if leaf.is_far(tree, page.start()) {
     return insert_beside(
       edit arena,
