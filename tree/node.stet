@@ -18,9 +18,9 @@ pub data Header {
   // stays at 0.
   credit: Int,
   // At least this many slots are each filled by a solid run.
-  solid_slots: Int = 0,
+  solid_slots: Tally = 0,
   // At least this many pairs of those would be one run, in a node of half as many slots.
-  solid_pairs: Int = 0,
+  solid_pairs: Tally = 0,
 }
 
 // A header has 32 bits for each of its first two counts, and 24 for each of the next two. A
@@ -30,6 +30,7 @@ const max_changes = 0xff_ffff
 // A count of solid runs is only compared with small numbers, so it has 8 bits. Once it has been
 // stopped here it may be too low, until a rebuild counts again.
 const max_tally = 0xff
+pub type Tally = Int where 0 <= it <= max_tally
 
 pub inline fn header(arena: Arena, node: Entry) -> Header {
   claim if is_live(arena.nodes, node) { result.occupied == occupancy(arena.nodes, node) }
@@ -99,8 +100,8 @@ fn set_header(edit arena: Arena, node: Entry, counts: Header) {
   low = u64(counts.occupied) | u64(counts.unguarded) << 32
   high = u64(min(counts.cooldown, max_changes))
     | u64(min(counts.credit, max_changes)) << 24
-    | u64(counts.solid_slots.clamp(0, max_tally)) << 48
-    | u64(counts.solid_pairs.clamp(0, max_tally)) << 56
+    | u64(counts.solid_slots) << 48
+    | u64(counts.solid_pairs) << 56
   arena.nodes.store(node.block() - 1, [low, high])
 }
 
@@ -167,7 +168,7 @@ pub fn child(arena: Arena, node: Entry, slot: Int) -> Entry {
 }
 
 // Stores an entry in a slot, and keeps the header's counts in step.
-pub fn set_child(edit arena: Arena, node: Entry, slot: Int, after: Entry) {
+pub inline fn set_child(edit arena: Arena, node: Entry, slot: Int, after: Entry) {
   proved require is_live(arena.nodes, node), 0 <= slot < node.slot_count()
   claim is_live(arena.nodes, node) and sets_child(old arena.nodes, arena.nodes, node, slot, after)
 
@@ -177,17 +178,21 @@ pub fn set_child(edit arena: Arena, node: Entry, slot: Int, after: Entry) {
     counts.occupied += Int(before.is_empty()) - Int(after.is_empty())
     counts.unguarded += Int(is_unguarded(after, node)) - Int(is_unguarded(before, node))
     if before.is_solid() or after.is_solid() {
-      partner = child(arena, node, slot ^ 1)
-      counts.solid_slots += Int(solid.fills_its_slot(after, node))
-        - Int(solid.fills_its_slot(before, node))
-      counts.solid_pairs += Int(solid.is_pair(after, partner, node))
-        - Int(solid.is_pair(before, partner, node))
+      count_solid_runs(edit counts, node, before, after, child(arena, node, slot ^ 1))
     }
 
     set_header(edit arena, node, counts)
   }
 
   store(edit arena, node.cell_of(slot), after, proof_only(node))
+}
+
+// The partner is in the slot that a narrower node would combine with this one.
+fn count_solid_runs(edit counts: Header, node: Entry, before: Entry, after: Entry, partner: Entry) {
+  slots = Int(solid.fills_its_slot(after, node)) - Int(solid.fills_its_slot(before, node))
+  pairs = Int(solid.is_pair(after, partner, node)) - Int(solid.is_pair(before, partner, node))
+  counts.solid_slots = (counts.solid_slots + slots).clamp(0, max_tally)
+  counts.solid_pairs = (counts.solid_pairs + pairs).clamp(0, max_tally)
 }
 
 // Stores an entry that counts for the same as the one it replaces.

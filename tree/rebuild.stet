@@ -354,7 +354,8 @@ pub fn build(
   top = highest_difference(pieces[0].start(), pieces[pieces.size - 1].last_page()) + 1
   proof has_a_top(pieces, model, area, top)
   half_full = if is_plain_pair(pieces, top) { 1 } else { widest_half_full(pieces, top, model) }
-  widest = widest_for_solid_runs(pieces, top, half_full)
+  has_solid_runs = pieces.any(piece => piece.is_solid())
+  widest = if has_solid_runs { widest_for_solid_runs(pieces, top, half_full) } else { half_full }
   width = min(widest, top - lowest_shift)
   shift = top - width
   if pieces.any(piece => piece.top() > shift) {
@@ -368,7 +369,8 @@ pub fn build(
   // If a cooling node stopped this one from widening, it tries again at growing intervals, until
   // its credit covers that cooldown.
   delay = if width < widest { 1 + credit / 8 } else { 0 }
-  cooldown = solid.uncut_count(pieces) / pieces_per_change + delay
+  count = if has_solid_runs { solid.uncut_count(pieces) } else { pieces.size }
+  cooldown = count / pieces_per_change + delay
   own_credit = if has_nodes { credit } else { 0 }
   tree = node.create(edit arena, pieces[0].start(), shift, width, cooldown, own_credit)
   proof subtree.stay_trees(old arena, arena, pieces, model)
@@ -551,7 +553,6 @@ fn widest_half_full(pieces: [Entry], top: Int, model: ProofOnly<Model>) -> Width
 fn widest_for_solid_runs(pieces: [Entry], top: Int, limit: Width) -> Width {
   claim min(limit, 1) <= result <= limit
 
-  if not pieces.any(piece => piece.is_solid()) { return limit }
   for width in 1..limit {
     if solid.slots_filled(pieces, top - width) >= solid.enough_slots { return width }
   }
