@@ -16,6 +16,7 @@ fn main() {
   }
 
   for frame_stride in [1, 2] { live_in_a_heap(u64(frame_stride)) }
+  for page_stride in [1, 8] { search_a_hole(u64(page_stride)) }
 }
 
 fn cut_guard_pages(guard_count: u64) {
@@ -119,6 +120,24 @@ fn live_in_a_heap(frame_stride: u64) {
   _ = pages.unmap_range(middle.page, middle.count)
   map(edit pages, middle)
   within_time("remapping in a heap", 10s, () => remap(edit pages, middle))
+}
+
+// A stride of 1 makes a list, and 8 makes a node. The hole is too small for either to narrow.
+fn search_a_hole(page_stride: u64) {
+  var pages = PageTable.new()
+  step = page_stride * page_size
+  for n in 0..u64(1 << 21) { pages.map(n * step, 0) }
+  for n in u64(500_001)..1_500_001 { _ = pages.unmap(n * step) }
+
+  start = 500_001 * step
+  count = 1_000_000 * page_stride
+  within_time("searching a hole", 5s, () => {
+    for _ in 0..10_000 {
+      if pages.find_gap(start, count, count) != start { panic("the hole wasn't found") }
+      pages.map(start, 0)
+      if pages.unmap_range(start, count).size != 1 { panic("the hole wasn't empty") }
+    }
+  })
 }
 
 fn remap(edit pages: PageTable, range: Extent) {

@@ -167,6 +167,15 @@ pub fn child(arena: Arena, node: Entry, slot: Int) -> Entry {
   entry_in(arena, node.cell_of(slot))
 }
 
+// Returns the first slot from `first` that isn't empty, or else `end`.
+pub fn skip_empty(arena: Arena, node: Entry, first: Int, end: Int) -> Int {
+  proved require is_live(arena.nodes, node), 0 <= first <= end <= node.slot_count()
+  claim first <= result <= end
+    and every slot in first..result { child_of(arena.nodes, node, slot).is_empty() }
+
+  arena.nodes.skip_zeros(node.block(), first, end)
+}
+
 // Stores an entry in a slot, and keeps the header's counts in step.
 pub inline fn set_child(edit arena: Arena, node: Entry, slot: Int, after: Entry) {
   proved require is_live(arena.nodes, node), 0 <= slot < node.slot_count()

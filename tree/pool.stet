@@ -3,6 +3,7 @@
 // A block is known by its first slot, and has its header, if any, in the cell before that. One
 // that's been released waits on the free list for its shape, which is linked through the first
 // slots.
+import ./census { Census }
 import ./entry { Block, Shape, max_width }
 import ./model { Area, everywhere }
 
@@ -12,10 +13,12 @@ pub type Pool<words> {
   cells: List<[u64; words]> = [],
   first_free: [[u64; 2]; max_width + 1] = [[end_of_list; 2]; max_width + 1],
   free_cells: Int = 0,
+  census: Census = Census.new(),
   ledger: ProofOnly<SpecMap<Int, Record>> = proof_only(SpecMap<Int, Record>()),
 }
   claim are_apart(@ledger, @cells.size)
   claim are_linked(@ledger, @cells, @first_free)
+  claim @census.is_of(@cells)
 
 // The ledger doesn't exist as the program runs, so it can't be compared.
 Pool<words> is Equal {
@@ -117,7 +120,17 @@ pub fn Pool.load(self, at: Int) -> [u64; words] {
   @cells[at]
 }
 
-pub fn Pool.store(edit self, at: Int, cell: [u64; words]) {
+// Returns the first of a block's slots from `first` that isn't zero, or else `end`.
+pub fn Pool.skip_zeros(self, block: Block, first: Int, end: Int) -> Int {
+  proved require @held(block) is some(held) and 0 <= first <= end <= held.slots.size
+  claim first <= result <= end
+  claim @held(block) is some(held)
+    and every slot in first..result { held.slots[slot] == [u64(0); words] }
+
+  @census.skip_zeros(@cells, block + first, block + end) - block
+}
+
+pub inline fn Pool.store(edit self, at: Int, cell: [u64; words]) {
   proved require any block: Int { @has_cell(block, at) }
   claim @bytes() == old @bytes()
   claim every block: Int {
@@ -132,6 +145,7 @@ pub fn Pool.store(edit self, at: Int, cell: [u64; words]) {
     }
   }
 
+  @census.note_store(@cells, at, cell)
   @cells[at] = cell
 }
 
@@ -145,10 +159,12 @@ pub fn Pool.allocate(edit self, shape: Shape) -> Block {
   claim @bytes() <= old @bytes() + shape.cells() * words * 8
 
   zero = [u64(0); words]
+  spec before = @cells
   edit first_free = @first_free[shape.width][shape.header_cells()]
   if first_free == end_of_list {
     block = @cells.size + shape.header_cells()
     @cells.grow_by(shape.cells(), zero)
+    @census.note_zeros(@cells.size - shape.cells(), @cells.size, proof_only(before), @cells)
     @ledger = proof_only(@ledger.with_entry(block, Record { shape }))
     return block
   }
@@ -159,8 +175,8 @@ pub fn Pool.allocate(edit self, shape: Shape) -> Block {
     proof_only(relinked(@ledger, @cells[block][0], none).with_entry(block, Record { shape }))
   @free_cells -= shape.cells()
   start = block - shape.header_cells()
-  spec before = @cells
   @cells[start..start + shape.cells()].fill(zero)
+  @census.note_zeros(start, start + shape.cells(), proof_only(before), @cells)
   prove every other, _ in old @ledger { other == block or @cells[other] == before[other] }
   block
 }
@@ -181,7 +197,10 @@ pub fn Pool.release(edit self, block: Block, shape: Shape) {
   claim @keeps_all_but(old self, block) and @bytes() == old @bytes()
 
   edit first_free = @first_free[shape.width][shape.header_cells()]
-  @cells[block][0] = first_free
+  var link = @cells[block]
+  link[0] = first_free
+  @census.note_store(@cells, block, link)
+  @cells[block] = link
   first_free = u64(block)
   @free_cells += shape.cells()
   @ledger = proof_only(
@@ -198,7 +217,7 @@ pub fn Pool.copy_in(edit self, from: Pool<words>, block: Block, shape: Shape) ->
 
   copied = @cells.size + shape.header_cells()
   start = block - shape.header_cells()
-  @cells.extend(from.cells[start..start + shape.cells()])
+  @census.extend(edit @cells, from.cells[start..start + shape.cells()])
   @ledger = proof_only(@ledger.with_entry(copied, from.ledger[block]))
   copied
 }

@@ -136,9 +136,17 @@ pub fn remove(
 
   (first_slot, end_slot) = tree.slots_for(low, high)
   proof subtree.keeps_untouched_slots(arena, arena, tree, was, now, 0, first_slot)
-  for slot in first_slot..end_slot {
-    invariant is_live(arena.nodes, tree) and has_children(arena, tree, now, slot)
-    invariant subtree.edits_slots(old arena, arena, tree, 0, slot)
+  proof subtree.is_its_children(arena, tree, was)
+  var done = first_slot
+  while done < end_slot {
+    invariant first_slot <= done <= end_slot and has_children(arena, tree, now, done)
+    invariant subtree.edits_slots(old arena, arena, tree, 0, done)
+    decreases end_slot - done
+
+    slot = node.skip_empty(arena, tree, done, end_slot)
+    proof trees.empty_slots_are_vacant(old arena, tree, was, done, slot)
+    proof subtree.keeps_untouched_slots(old arena, arena, tree, was, now, done, slot)
+    if slot == end_slot { break }
 
     spec before = arena
     spec within = tree.slot_area(slot)
@@ -148,17 +156,13 @@ pub fn remove(
       subtree.still_holds(old arena, arena, child, was, was, within)
     }
 
-    if child.is_empty() {
-      proof subtree.keeps_untouched_slots(old arena, arena, tree, was, now, slot, slot + 1)
-      continue
-    }
-
     earlier = removal.changes
     below = remove(edit arena, child, first, end, edit removal, was, now, proof_only(within))
     spec edited = arena
     proof subtree.spares_its_parent(before, edited, tree, slot)
     trees.record_change(edit arena, tree, slot, below, now, removal.changes - earlier)
     proof subtree.sets_one_child(before, arena, tree, now, now, slot, slot)
+    done = slot + 1
   }
 
   proof subtree.keeps_untouched_slots(old arena, arena, tree, was, now, end_slot, tree.slot_count())
@@ -230,32 +234,25 @@ fn clear(edit arena: Arena, list: Entry, first: Int, end: Int, was: ProofOnly<Mo
   claim leaf.maps(arena.lists, list, models.without_range(was, first, end))
   claim arena.lists.keeps_outside(old arena.lists, list.area())
 
-  var count = 0
-  proof leaf.still_maps(
-    arena.lists,
-    arena.lists,
-    list,
-    was,
-    models.without_range(was, first, first),
-  )
-  for number in first..end {
-    invariant leaf.maps(arena.lists, list, models.without_range(was, first, number))
+  var count = 0, at = leaf.skip_holes(arena, list, first, end, was)
+  proof leaf.still_maps(arena.lists, arena.lists, list, was, models.without_range(was, first, at))
+  while at < end {
+    invariant first <= at <= end and (at == end or was.get(at) is not none)
+    invariant leaf.maps(arena.lists, list, models.without_range(was, first, at))
     invariant arena.lists.keeps_outside(old arena.lists, list.area())
+    decreases end - at
 
-    spec var model = models.without_range(was, first, number)
-    proof leaf.answers_as_the_model(arena.lists, list, model, number)
-    if frames.get(arena, list, address_of(number)) is not none {
-      leaf.clear(edit arena, list, address_of(number), proof_only(model))
-      spec model = model.without(number)
-      count += 1
-    }
-
+    spec model = models.without_range(was, first, at)
+    spec fewer = model.without(at)
+    leaf.clear(edit arena, list, address_of(at), proof_only(model))
+    count += 1
+    at = leaf.skip_holes(arena, list, at + 1, end, proof_only(fewer))
     proof leaf.still_maps(
       arena.lists,
       arena.lists,
       list,
-      model,
-      models.without_range(was, first, number + 1),
+      fewer,
+      models.without_range(was, first, at),
     )
   }
 

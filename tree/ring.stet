@@ -31,6 +31,11 @@ proof fn places_repeat(page: Int, size: Int) {
   claim place(page + size, size) == place(page, size)
 }
 
+pub proof fn places_are_adjacent(page: Int, later: Int, size: Int) {
+  require size > 0, 0 <= later - page < size - place(page, size)
+  claim place(later, size) == place(page, size) + later - page
+}
+
 proof fn place_is_used(first: Int, slot: Int, size: Int) {
   require 0 <= slot < size
   claim place(first + place(slot - first, size), size) == slot
