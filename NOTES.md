@@ -2,7 +2,7 @@
 
 ## Open questions about the spec
 - **How large is a large range?** The ticket gives no number. We take it to be over 64 pages. A shorter range is mapped page by page, and costs what that does.
-- **May a range call read empty slots?** It mustn't spend time on each unmapped page, and it skips whatever a guard or an empty slot stands for. But it does read each slot that a node or a list has within the range, and among dense pages a slot can be a single page. We take that to be allowed, since a node or a list narrows when it's down to a quarter full.
+- **Must a node widen through a large range?** Nodes widen where pages are dense, but one that kept widening through a range would end with a slot for each page, which rules 11 and 12 forbid. So a node stops once large ranges fill 16 of its slots. Dense pages beside them widen in nodes beneath it, which adds a step to their walks.
 
 ## Rules that must always hold
 1. A mapped page translates to the frame that I gave it, until I unmap it, whatever happens to other pages.
@@ -15,7 +15,7 @@
 8. A range map or unmap changes exactly the pages that the same single calls would. A page is the same whichever call mapped it, and the page count counts each one.
 9. A range's list tells exactly what translates in it, as extents, lowest first, each as long as it can be within the range. Unmapping the range returns the same list.
 10. A gap never holds a mapped page, and is the lowest that lies wholly inside its range. A gap of 0 pages is at the range's first address.
-11. No range call spends time on each unmapped page (see the question above), or on each page of a large range that one call mapped. Apart from resizing, none goes through the mappings outside its range, and finding a gap stops at its answer.
+11. No range call spends time on each unmapped page, or on each page of a large range that one call mapped. Apart from resizing, none goes through the mappings outside its range, and finding a gap stops at its answer.
 12. A large range stays small, with short walks, when other pages come and go around it, and when either kind of unmap cuts scattered guard pages out of it.
 
 ## Other rules
@@ -24,6 +24,7 @@
 - One entry may map several pages. A leaf covers adjacent pages, and its guard is the bits that they share. A list of frames counts as a node for the rule on widening. A run has no slots, so that rule doesn't apply to it.
 - A short walk has no number beyond README.md's bounds. The rule on widening allows no small one: of the 27 pages numbered 0, 1, 4, 16 and so on, one is always 26 nodes deep. Nodes that are waiting to be rebuilt can add a few steps to any table, and only maps and unmaps end that wait.
 - One call may pause to resize, for about 0.1 s for each million pages, and hostile placement may make calls some 20 times slower than those on scattered pages.
+- It's enough that tests, and not proofs, show that changes never panic.
 - A range may have 0 pages, and may end exactly at the top of the address space. Nothing wraps around, so an extent ends at the last frame.
 - A range call gives the first refusal that applies, even with a count of 0: misaligned, then too long, then already mapped. Too long names the range's first address, and already mapped names its lowest mapped page.
 - If both of a map's addresses are misaligned, the refusal names the page.
@@ -33,5 +34,7 @@
 - The arena grows as it's needed, so a map is never refused for lack of room. An empty table's arena takes no bytes. The root's entry isn't in the arena, so a table that's a single run may take none either, and its walks have a length of 0.
 - A node stops widening at 2^31 slots. Further pages go in nodes beneath or beside it.
 - A leaf spans less than 16 GiB. A larger dense region goes in a node, and if it was mapped page by page, it may take an entry for each page.
+- Pages that continue a large range, with the next frames, may be stored as part of it, and a hole among them then costs what one in the range does.
+- The arena also shrinks once over three quarters of it is free, if that's over 64 KiB.
 - Two leaves that each have a guard share a node of two slots, though four would be half full.
 - A table's shape, and so its walk lengths and its size, can depend on the order in which pages came and went, on their frames, and on which calls mapped them.
