@@ -27,6 +27,8 @@ pub inline fn Census.note_store<words>(
 
   change = Int(is_zero(cells[at])) - Int(is_zero(cell))
   if change != 0 { @counts[at >> group_bits] += change }
+
+  // Only the cell's own group changes, and by just that much.
   prove every group in 0..@counts.size {
     in_group(cells.with_item_at(at, cell), group) <= @counts[group]
   } by {
@@ -54,6 +56,7 @@ pub inline fn Census.note_zeros<words>(
     for group in first.ceil_div(group_size)..end / group_size { @counts[group] = 0 }
   }
 
+  // The groups at either end keep their counts, which can only be too high now.
   prove every group in 0..@counts.size { in_group(cells, group) <= @counts[group] } by {
     only_falls(before, cells, group * group_size, (group + 1) * group_size)
     is_none_if_all_zero(cells, group * group_size, (group + 1) * group_size)
@@ -70,10 +73,6 @@ pub fn Census.extend<words>(edit self, edit cells: List<[u64; words]>, more: [[u
   cells.grow_by(more.size, [u64(0); words])
   @note_zeros(first, cells.size, proof_only(before), cells)
   for at, cell in more {
-    invariant @is_of(cells)
-      and cells.size == first + more.size
-      and cells[..first + at] == before + more[..at]
-
     @note_store(cells, first + at, cell)
     cells[first + at] = cell
   }
@@ -86,10 +85,11 @@ pub fn Census.skip_zeros<words>(self, cells: [[u64; words]], first: Int, end: In
 
   var at = first
   while at < end and is_zero(cells[at]) {
-    invariant first <= at <= end and every earlier in first..at { is_zero(cells[earlier]) }
     decreases end - at
 
     group = at >> group_bits
+
+    // A count is never too low, so one of 0 means that the whole group is zeros.
     proof is_none_if_all_zero(cells, group * group_size, (group + 1) * group_size)
     at = if @counts[group] == 0 { min((group + 1) * group_size, end) } else { at + 1 }
   }

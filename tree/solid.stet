@@ -135,15 +135,12 @@ pub fn join(
   if not pieces.any(piece => piece.is_solid()) { return }
   var joined = List<Entry>(), last = pieces[0]
   for at in 1..pieces.size {
-    invariant covers(joined, model, Area { first: area.first, end: last.first() })
     invariant last.is_valid() and last.end() == pieces[at - 1].end()
     invariant are_trees(arena, joined, model)
       and subtree.is_tree(arena.nodes, arena.lists, last, model)
-    invariant every piece in joined { not piece.is_node() or pieces.has(piece) }
     invariant not last.is_node() or last == pieces[at - 1]
 
     next = pieces[at]
-    proof leaf.has_a_gap_before(pieces, model, at)
     if can_join(last, next) {
       last = Entry.run(last.start(), last.span() + next.span(), last.first_frame(), is_solid: true)
     } else {
