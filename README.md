@@ -1,5 +1,5 @@
 # pagetable
-A guarded page table for very sparse 64-bit address spaces, with 4 KiB pages. Each entry has a *guard*, a run of address bits that must match and is then skipped, so there are no empty levels. Nodes widen where pages are dense and narrow as they leave. They all live in a simulated arena, which never takes more than 128 bytes for each mapped page, and usually takes 6 to 30. Whole ranges can be mapped, listed, unmapped and searched for room, and one of 1 TiB takes about 20 KB.
+A guarded page table for very sparse 64-bit address spaces, with 4 KiB pages. Each entry has a *guard*, a run of address bits that must match and is then skipped, so there are no empty levels. Nodes widen where pages are dense and narrow as they leave. They all live in a simulated arena, which never takes more than 128 bytes for each mapped page, and usually takes 6 to 30. Whole ranges can be mapped, listed, unmapped and searched for room, and one of 1 TiB takes under 10 KB.
 
 Add it to your project with `stet add PATH/TO/THIS/FOLDER sandbox/pagetable`.
 
@@ -86,8 +86,8 @@ These are for ranges, and test/ranges.stet runs them all.
 
 | Work | Time | Arena |
 |-|-:|-:|
-| Map 1 TiB, cut 1,000 guard pages out of it, and unmap it. No walk is over 6 | 25 ms | 1.6 MB |
-| Unmap 1 TiB and map it again, among 200,000 objects | 0.16 ms | 6.3 MB |
+| Map 1 TiB, cut 1,000 guard pages out of it, and unmap it. No walk is over 6 | 20 ms | 1.5 MB |
+| Unmap 1 TiB and map it again, among 200,000 objects | 40 µs | 6.3 MB |
 | Find a gap of 16 pages among those objects | 0.1 µs | |
 | Search and unmap a hole of a million pages in a list | 10 µs | |
 

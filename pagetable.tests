@@ -690,9 +690,9 @@ fn one_range(start: u64, count: u64) -> PageTable {
 
 test "a range of 1 TiB stays small when a page is cut out of it" {
   var pages = one_range(tib_start, tib_pages)
-  expect pages.page_count == 1 << 28 and pages.arena_bytes() < 30_000
+  expect pages.page_count == 1 << 28 and pages.arena_bytes() < 10_000
   expect pages.unmap(0x7f92_3456_7000) == 0x80_0000_1000
-  expect pages.arena_bytes() < 30_000
+  expect pages.arena_bytes() < 10_000
   both = [
     extent(tib_start, 0x1000, 1 << 27),
     extent(0x7f92_3456_8000, 0x80_0000_2000, (1 << 27) - 1),
@@ -701,6 +701,11 @@ test "a range of 1 TiB stays small when a page is cut out of it" {
   expect pages.find_gap(tib_start, tib_pages, 1) == 0x7f92_3456_7000
   expect pages.unmap_range(0, all_pages) == both
   expect pages.page_count == 0 and pages.arena_bytes() == 0
+}
+
+test "a large range by itself takes a slot for each 8 GiB" {
+  chunks: u64 = each(2, 8, 128)
+  expect audit.slots(one_range(1 << 40, chunks << 21).root) == chunks
 }
 
 test "a large range may end at the top of both address spaces" {

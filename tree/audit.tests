@@ -50,7 +50,7 @@ fn check_entry(arena: Arena, tree: Entry, edit totals: Totals) {
     expect child.top() <= tree.shift()
     expect child.start() >> tree.shift() == (tree.start() >> tree.shift()) + u64(slot)
     occupied += 1
-    if child.top() == tree.shift() { unguarded += 1 }
+    if child.top() == tree.shift() and not child.is_solid() { unguarded += 1 }
     if child.is_solid() and child.span() == 1 << (tree.shift() - 12) { solid_slots += 1 }
     check_entry(arena, child, edit totals)
   }
@@ -62,10 +62,11 @@ fn check_entry(arena: Arena, tree: Entry, edit totals: Totals) {
   if tree.has_header() and tree.slot_count() < 256 { expect counts.solid_slots == solid_slots }
   if counts.cooldown == 0 {
     expect 4 * occupied > tree.slot_count()
-    expect occupied + unguarded < tree.slot_count()
+    expect occupied + unguarded + solid_slots < tree.slot_count()
       or tree.shift() == 12
       or is_leaf_pair(arena, tree)
       or solid_slots >= 16
+      or (solid_slots > 0 and unguarded == 0)
   }
 
   totals.nodes[(tree.start(), tree.shift(), tree.width())] = Fill {

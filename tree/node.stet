@@ -9,7 +9,8 @@ import ./solid
 pub data Header {
   // The number of slots that aren't empty.
   occupied: Int,
-  // The number of children with no guard. A wider node would give each of them two slots.
+  // The number of children with no guard, apart from solid runs. A wider node would give each of
+  // them two slots.
   unguarded: Int,
   // The number of pages that must still come or go beneath this node before it may be rebuilt.
   cooldown: Int,
@@ -50,7 +51,7 @@ pub inline fn header(arena: Arena, node: Entry) -> Header {
 fn recount(arena: Arena, node: Entry) -> Header {
   claim if is_live(arena.nodes, node) { result.occupied == occupancy(arena.nodes, node) }
 
-  var occupied = 0, unguarded = 0
+  var occupied = 0, unguarded = 0, solid_slots = 0
   for slot in 0..node.slot_count() {
     invariant if is_live(arena.nodes, node) {
       occupied == filled(children_of(arena.nodes, node)[..slot])
@@ -59,9 +60,10 @@ fn recount(arena: Arena, node: Entry) -> Header {
     below = child(arena, node, slot)
     occupied += Int(not below.is_empty())
     unguarded += Int(is_unguarded(below, node))
+    solid_slots += Int(solid.fills_its_slot(below, node))
   }
 
-  Header { occupied, unguarded, cooldown: 0, credit: 0 }
+  Header { occupied, unguarded, cooldown: 0, credit: 0, solid_slots }
 }
 
 pub fn occupied(arena: Arena, node: Entry) -> Int {
@@ -216,7 +218,7 @@ pub fn store(edit arena: Arena, cell: Int, after: Entry, node: ProofOnly<Entry>)
 }
 
 fn is_unguarded(below: Entry, parent: Entry) -> Bool {
-  (not below.is_empty()) & (below.top() == parent.shift())
+  (not below.is_empty()) & (not below.is_solid()) & (below.top() == parent.shift())
 }
 
 // Stores a leaf or a node in the slot where its prefix belongs.

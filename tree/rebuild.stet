@@ -72,11 +72,13 @@ fn is_plain_pair(children: [Entry], top: Int) -> Bool {
 }
 
 // This is only a hint, since one half of an unguarded child may be empty. `build` decides.
+// Widening just to cut solid runs in two would shorten no walk.
 fn may_widen(tree: Entry, counts: Header) -> Bool {
   tree.shift() > offset_bits
     and tree.width() < max_width
     and counts.solid_slots < solid.enough_slots
-    and node.is_half_full(counts.occupied + counts.unguarded, tree.width() + 1)
+    and (counts.solid_slots == 0 or counts.unguarded > 0)
+    and node.is_half_full(counts.occupied + counts.unguarded + counts.solid_slots, tree.width() + 1)
 }
 
 const unlimited = Int.max_value()
@@ -549,12 +551,15 @@ fn widest_half_full(pieces: [Entry], top: Int, model: ProofOnly<Model>) -> Width
   width
 }
 
-// Returns the fewest index bits at which solid runs fill enough slots, or else the limit.
+// Returns the fewest index bits at which solid runs fill enough slots, or fill some and
+// leave nothing to tell apart. Otherwise it returns the limit.
 fn widest_for_solid_runs(pieces: [Entry], top: Int, limit: Width) -> Width {
   claim min(limit, 1) <= result <= limit
 
   for width in 1..limit {
-    if solid.slots_filled(pieces, top - width) >= solid.enough_slots { return width }
+    filled = solid.slots_filled(pieces, top - width)
+    if filled >= solid.enough_slots { return width }
+    if filled > 0 and solid.are_all_apart(pieces, top - width) { return width }
   }
 
   limit

@@ -87,14 +87,19 @@ fn solid_run(first: Int, end: Int) -> Entry {
 }
 
 test "a hole in a solid run takes 32 slots for each five bits, and no list" {
-  // A hole at the edge of a slot needs no node beneath it.
-  (hole, levels) = each((1, 4), (0x5_4321, 4), (1 << 19, 1))
+  // A hole at the edge of a slot needs no further bits.
+  cases: List<(Int, List<Int>)> = [
+    (0x5_4321, [16, 32, 32, 32]),
+    (0x5_4320, [32, 32, 32]),
+    (1 << 19, [2]),
+  ]
+  (hole, slots) = cases[each(0..3)]
   var arena = Arena { allowance: 1 << 30 }
   pieces = [solid_run(0, hole), solid_run(hole + 1, 1 << 20)]
   root = build(edit arena, pieces, proof_only(Model()), proof_only(everywhere()))
   totals = audit.check(arena, root)
   expect totals.pages == (1 << 20) - 1 and totals.lists.is_empty()
-  expect totals.nodes.values().map(fill => fill.slots) == List.filled(levels, 32)
+  expect totals.nodes.values().map(fill => fill.slots) == slots
 }
 
 test "solid runs that continue each other merge without an allowance" {

@@ -49,6 +49,16 @@ pub fn slots_filled(pieces: [Entry], shift: Int) -> Int {
   count
 }
 
+// Whether these pieces are all solid runs, and no two would share a slot.
+pub fn are_all_apart(pieces: [Entry], shift: Int) -> Bool {
+  for at, run in pieces {
+    if not run.is_solid() { return false }
+    if at > 0 and pieces[at - 1].last_page() >> shift == run.start() >> shift { return false }
+  }
+
+  true
+}
+
 // Returns the number of the first page after the slot that this one is in.
 pub fn slot_end(page: Int, shift: Int) -> Int {
   proved require page >= 0, 12 <= shift < 64
