@@ -1,8 +1,7 @@
 # Notes
 
 ## Open questions about the spec
-- **How large is a large range?** The ticket gives no number. We take it to be over 64 pages. A shorter range is mapped page by page, and costs what that does.
-- **Must a node widen through a large range?** Nodes widen where pages are dense, but one that kept widening through a range would end with a slot for each page, which rules 11 and 12 forbid. So a node stops once large ranges fill 16 of its slots. Dense pages beside them widen in nodes beneath it, which adds a step to their walks.
+- **What if a moved page would land on a mapped page that isn't moving?** The ticket lists no refusal for that, but replacing the page would break rule 1. So the move is refused as already mapped, naming the lowest such page, and changes nothing. To replace pages, unmap them first. A page that only lies under one of the range's holes isn't in the way, and stays as it is, just as it would if the range were moved by hand.
 
 ## Rules that must always hold
 1. A mapped page translates to the frame that I gave it, until I unmap it, whatever happens to other pages.
@@ -11,12 +10,13 @@
 4. The arena never takes more than 128 bytes for each page that's mapped now, however many were mapped before. Its free blocks count too.
 5. Walks stay short: nodes widen where my pages are dense, and no walk visits a node that has nothing to choose between.
 6. A call that's refused changes nothing.
-7. No pattern of maps and unmaps, of pages or of ranges, makes the table spend its time resizing, on average.
+7. No pattern of maps, unmaps and moves, of pages or of ranges, makes the table spend its time resizing, on average.
 8. A range map or unmap changes exactly the pages that the same single calls would. A page is the same whichever call mapped it, and the page count counts each one.
 9. A range's list tells exactly what translates in it, as extents, lowest first, each as long as it can be within the range. Unmapping the range returns the same list.
 10. A gap never holds a mapped page, and is the lowest that lies wholly inside its range. A gap of 0 pages is at the range's first address.
-11. No range call spends time on each unmapped page, or on each page of a large range that one call mapped. Apart from resizing, none goes through the mappings outside its range, and finding a gap stops at its answer.
-12. A large range stays small, with short walks, when other pages come and go around it, and when either kind of unmap cuts scattered guard pages out of it.
+11. No range call spends time on each unmapped page, or on each page of a large range that one call mapped. Apart from resizing, none goes through the mappings outside its range, or for a move outside its two places, and finding a gap stops at its answer.
+12. A large range stays small, with short walks, when other pages come and go around it, when either kind of unmap cuts scattered guard pages out of it, and after it has moved.
+13. Each address that a move takes translates, at its new place, to what it did at its old one. That counts as unmapping it from its old place.
 
 ## Other rules
 - Pages are 4 KiB, and both virtual and physical addresses have 64 bits.
@@ -25,11 +25,16 @@
 - A short walk has no number beyond README.md's bounds. The rule on widening allows no small one: of the 27 pages numbered 0, 1, 4, 16 and so on, one is always 26 nodes deep. Nodes that are waiting to be rebuilt can add a few steps to any table, and only maps and unmaps end that wait.
 - One call may pause to resize, for about 0.1 s for each million pages, and hostile placement may make calls some 20 times slower than those on scattered pages.
 - It's enough that tests, and not proofs, show that changes never panic.
+- A large range has over 64 pages. A shorter one is mapped page by page, and costs what that does.
+- A node may stop widening once large ranges fill 16 of its slots. Dense pages beside them widen in nodes beneath it, which adds a step to their walks.
 - A range may have 0 pages, and may end exactly at the top of the address space. Nothing wraps around, so an extent ends at the last frame.
-- A range call gives the first refusal that applies, even with a count of 0: misaligned, then too long, then already mapped. Too long names the range's first address, and already mapped names its lowest mapped page.
-- If both of a map's addresses are misaligned, the refusal names the page.
+- A range call gives the first refusal that applies, even with a count of 0: misaligned, then too long, then already mapped. Too long names the range's first address, and a map's already mapped names its lowest mapped page.
+- If both of a map's addresses are misaligned, the refusal names the page. If both of a move's are, it names the range's first address.
+- A move is too long if the range would pass the top of the address space at either place, even where only its holes would. It isn't limited to 2^28 pages.
+- A move returns how many mapped pages its range held. The range may have holes, and may overlap its new place. Moving it to where it is, or with nothing mapped in it, succeeds and changes nothing.
+- A move takes about as long as unmapping the range and mapping each extent again, or less.
 - Asking for a gap that's longer than its range isn't refused. There's just none.
-- Mapping a page that's already mapped is refused, even to the same frame. To move a page, unmap it first.
+- Mapping a page that's already mapped is refused, even to the same frame. To give a page another frame, unmap it first.
 - Several pages may share a frame. The table keeps no permissions, and doesn't track which frames are in use.
 - The arena grows as it's needed, so a map is never refused for lack of room. An empty table's arena takes no bytes. The root's entry isn't in the arena, so a table that's a single run may take none either, and its walks have a length of 0.
 - A node stops widening at 2^31 slots. Further pages go in nodes beneath or beside it.
