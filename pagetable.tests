@@ -785,6 +785,88 @@ test "the arena shrinks as pages leave from beside a large range" {
   expect pages.arena_bytes() < 100_000
 }
 
+test "a moved range keeps its frames, and its old place faults" {
+  var pages = PageTable.new()
+  pages.map_range(0x10000, 3, 0x50000)
+  expect pages.move_range(0x10000, 3, 0x7f00_0000_0000) == 3
+  expect pages.translate(0x7f00_0000_2abc) == 0x52abc and pages.page_count == 3
+  expect pages.translate(0x10000) is none and pages.translate(0x12abc) is none
+}
+
+test "a moved range keeps its holes, and leaves the pages beside it" {
+  var pages = PageTable.new()
+  for (page, frame) in [(0x1000, 0x8000), (0x2000, 0x9000), (0x3000, 0xa000), (0x5000, 0x20000)] {
+    pages.map(u64(page), u64(frame))
+  }
+
+  expect pages.move_range(0x2000, 5, 0x40000) == 3
+  expect pages.list_range(0, all_pages)
+    == [extent(0x1000, 0x8000, 1), extent(0x40000, 0x9000, 2), extent(0x43000, 0x20000, 1)]
+}
+
+test "a range may move onto part of itself, to where it is, or with nothing in it" {
+  var pages = PageTable.new()
+  pages.map_range(0x10000, 4, 0x50000)
+  expect pages.move_range(0x10000, 4, 0x11000) == 4
+  expect pages.list_range(0, all_pages) == [extent(0x11000, 0x50000, 4)]
+  expect pages.move_range(0x11000, 4, 0xf000) == 4
+  expect pages.list_range(0, all_pages) == [extent(0xf000, 0x50000, 4)]
+
+  before = copy pages
+  expect pages.move_range(0xf000, 4, 0xf000) == 4
+  expect pages.move_range(0x80000, 8, each(0x90000, 0xf000)) == 0
+  expect pages.move_range(0xf000, 0, 0x10000) == 0
+  expect pages.is_laid_out_as(before)
+}
+
+test "a move gives the first refusal that applies" {
+  var pages = PageTable.new()
+  pages.map_range(0x1000, 2, 0x8000)
+  before = copy pages
+  expect pages.move_range(0x1000, 2, last_page) fails :too_long(0x1000)
+  expect pages.move_range(0x2000, 2, last_page) fails :too_long(0x2000)
+  expect pages.move_range(last_page, 2, 0) fails :too_long(0xffff_ffff_ffff_f000)
+  expect pages.move_range(0, each(all_pages + 1, u64.max_value()), 0) fails :too_long(0)
+  expect pages.move_range(0x1001, 0, 0x2002) fails :misaligned(0x1001)
+  expect pages.move_range(0x1000, each(0, all_pages), 0x2002) fails :misaligned(0x2002)
+  expect pages.move_range(0, all_pages, 0) == 2
+  expect pages.is_laid_out_as(before)
+
+  expect pages.move_range(0x1000, 2, 0xffff_ffff_ffff_e000) == 2
+  expect pages.translate(u64.max_value()) == 0x9fff
+  pages.map(0x1000, 0)
+  expect pages.move_range(0x1000, 2, last_page) fails :too_long(0x1000)
+}
+
+test "a move that would land on a page that stays is refused, and changes nothing" {
+  var pages = five_single_pages()
+  before = copy pages
+  expect pages.move_range(0x1000, 3, 0x2000) fails :already_mapped(0x4000)
+  expect pages.move_range(0x1000, 3, 0x4000) fails :already_mapped(0x4000)
+  expect pages.move_range(0x1000, 4, 0x3000) fails :already_mapped(0x6000)
+  expect pages.move_range(0x3000, 4, 0x1000) fails :already_mapped(0x1000)
+  expect pages.move_range(0x4000, 3, 0) fails :already_mapped(0x2000)
+  expect pages.is_laid_out_as(before)
+}
+
+test "a page under one of a moved range's holes stays as it is" {
+  var pages = five_single_pages()
+  pages.map(0x41000, 0x77000)
+  expect pages.move_range(0x4000, 3, 0x40000) == 2
+  expect pages.list_range(0x4000, 1 << 20)
+    == [extent(0x40000, 0x20000, 1), extent(0x41000, 0x77000, 1), extent(0x42000, 0x22000, 1)]
+}
+
+test "a move may take over 2^28 pages, and they stay small" {
+  var pages = PageTable.new()
+  pages.map_range(0x100_0000_0000, tib_pages, 0)
+  pages.map_range(0x200_0000_0000, tib_pages, 0x100_0000_0000)
+  expect pages.move_range(0x100_0000_0000, 1 << 29, tib_start) == 1 << 29
+  expect pages.list_range(0, all_pages) == [extent(tib_start, 0, 1 << 29)]
+  expect pages.arena_bytes() < 1_000_000
+  for n in 0..u64(1 << 10) { expect pages.walk_length(tib_start + (n << 31)) <= 10 }
+}
+
 // Lists a range of the model, a page at a time.
 fn Twins.extents_in(self, start: u64, count: u64) -> List<Extent> {
   var listed = List<Extent>()
