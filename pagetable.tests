@@ -924,6 +924,38 @@ fn Twins.unmap_range(edit self, start: u64, count: u64) {
   for page in gone { @compare_at(page) }
 }
 
+fn PageTable.try_to_move(edit self, start: u64, count: u64, new_start: u64) -> Outcome {
+  :moved(@move_range(start, count, new_start) catch refusal { return :refused(refusal) })
+}
+
+type Outcome = moved(u64) | refused(Refusal)
+
+// Moves a range of the model, a page at a time.
+fn Twins.move_range(edit self, start: u64, count: u64, new_start: u64) {
+  outcome = @pages.try_to_move(start, count, new_start)
+  if new_start / 4096 + count > all_pages {
+    expect outcome == :refused(:too_long(start))
+    return
+  }
+
+  moving = @model.keys().filter(page => is_within(page, start, count)).sorted()
+  var after = copy @model
+  for page in moving { _ = after.swap_remove(page) }
+  for page in moving {
+    new_page = new_start + (page - start)
+    if after.has(new_page) {
+      expect outcome == :refused(:already_mapped(new_page))
+      return
+    }
+
+    after[new_page] = @model[page]
+  }
+
+  expect outcome == :moved(u64(moving.size))
+  @model = after
+  for page in moving { @compare_at(page) }
+}
+
 fn is_within(page: u64, start: u64, count: u64) -> Bool {
   page >= start and (page - start) / 4096 < count
 }
@@ -970,6 +1002,28 @@ test "range calls and single ones agree with the model" (
     twins.unmap_range(start, all_pages - start / 4096)
     twins.compare_pages()
   }
+}
+
+test "moves among other calls agree with the model" (
+  seed: u64,
+  frames: Frames,
+  allowance: Allowance,
+) {
+  var rng = random.new(seed), twins = Twins { frames, pages: allowance.table() }
+  reach = rng.between(3, 10)
+  places = List.filled_by(2, _ => Neighborhood.all[rng.below(4)])
+  for _ in 0..30 {
+    (first, size) = places[rng.below(2)].any_range(reach, edit rng)
+    twins.call(Call.all[rng.below(Call.all.size)], first, size)
+
+    (start, count) = places[rng.below(2)].any_range(reach, edit rng)
+    (elsewhere, _) = places[rng.below(2)].any_range(reach, edit rng)
+    nearby = start +% u64(rng.between(-4, 4) + (1 << 52)) *% 4096
+    twins.move_range(start, count, if rng.chance(0.5) { nearby } else { elsewhere })
+    twins.compare_pages()
+  }
+
+  twins.compare_repacked()
 }
 
 // A Map can't hold ranges of up to 1 TiB, so their model is what's left of each, in order.
@@ -1041,5 +1095,45 @@ test "ranges of every size agree with their model, stay small, and make half-ful
     model.compare(pages)
     pages.expect_new_parts_half_full(edit before)
     expect pages.arena_bytes() <= 32_000 * call
+  }
+}
+
+// Moves the pages numbered from `first` up to `end`, and returns what the table should.
+fn Ranges.move(edit self, first: u64, end: u64, new_first: u64) -> Outcome {
+  moving = @between(first, end)
+  var after = copy self
+  after.replace(first, end, [])
+  for range in moving {
+    moved = Extent { ..range, page: new_first * 4096 + (range.page - first * 4096) }
+    if after.between(moved.page / 4096, end_of(moved)).first() is some(lowest) {
+      return :refused(:already_mapped(lowest.page))
+    }
+
+    after.replace(moved.page / 4096, end_of(moved), [moved])
+  }
+
+  @kept = after.kept
+  :moved(moving.sum(range => range.count))
+}
+
+test "moves of every size agree with their model, stay small, and make half-full nodes" (
+  seed: u64,
+) {
+  var rng = random.new(seed), pages = PageTable.new(), model = Ranges {}, before = audit.Totals {}
+  for turn in 1..=25 {
+    (low, high) = model.any_range(edit rng)
+    _ = pages.unmap_range(low * 4096, high - low)
+    is_a_hole = rng.chance(0.3)
+    if not is_a_hole { pages.map_range(low * 4096, high - low, 0) }
+    model.replace(low, high, if is_a_hole { [] } else { [extent(low * 4096, 0, high - low)] })
+    pages.expect_new_parts_half_full(edit before)
+
+    (first, end) = model.any_range(edit rng)
+    new_first = min(model.any_range(edit rng).0, all_pages - (end - first))
+    expect pages.try_to_move(first * 4096, end - first, new_first * 4096)
+      == model.move(first, end, new_first)
+    model.compare(pages)
+    pages.expect_new_parts_half_full(edit before)
+    expect pages.arena_bytes() <= 32_000 * 2 * turn
   }
 }
