@@ -146,6 +146,42 @@ pub spec fn with_range(model: Model, first: Int, end: Int, frame: Int) -> Model 
   with_range(model, first, end - 1, frame).with_entry(end - 1, frame + end - 1 - first)
 }
 
+// Whether the pages from `first` up to `end` are in the address space, and would be after a move.
+pub spec fn can_shift(first: Int, end: Int, distance: Int) -> Bool {
+  0 <= first <= end <= page_limit and 0 <= first + distance and end + distance <= page_limit
+}
+
+// Whether a mapped page is outside those from `first` up to `end`, and one of them would land on
+// it.
+pub spec fn is_in_the_way(model: Model, page: Int, first: Int, end: Int, distance: Int) -> Bool {
+  model.get(page) is not none
+    and not (first <= page < end)
+    and first <= page - distance < end
+    and model.get(page - distance) is not none
+}
+
+// Whether a model has lost the pages from `first` up to `end`, has those below `done` again at
+// their new places, and is otherwise as it was.
+pub spec fn is_moved(
+  was: Model,
+  now: Model,
+  first: Int,
+  end: Int,
+  distance: Int,
+  done: Int,
+) -> Bool {
+  every page: Int {
+    now.get(page)
+      == if first <= page - distance < done and was.get(page - distance) is not none {
+        was.get(page - distance)
+      } else if first <= page < end {
+        none
+      } else {
+        was.get(page)
+      }
+  }
+}
+
 // Returns how many pages are mapped from `first` up to `end`.
 pub spec fn mapped(model: Model, first: Int, end: Int) -> Int {
   opaque
