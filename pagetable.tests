@@ -878,6 +878,18 @@ test "a large range stays small when it moves, though guard pages cut it into sh
   expect pages.arena_bytes() <= 3 * size
 }
 
+test "a range with a hole every few pages moves just as it would by hand" {
+  var pages = one_range(1 << 40, 4096)
+  for n in 1..u64(512) { _ = pages.unmap((1 << 40) + n * 8 * 4096) }
+  var by_hand = copy pages
+  for piece in by_hand.unmap_range(1 << 40, 4096) {
+    by_hand.map_range(piece.page + 4096, piece.count, piece.frame)
+  }
+
+  _ = pages.move_range(1 << 40, 4096, (1 << 40) + 4096)
+  expect pages.is_laid_out_as(by_hand)
+}
+
 test "a few pages of a large range can move into a list without splitting it" {
   var pages = PageTable.new()
   for number in numbers_below(4096) { pages.map(number * 4096, 0) }
