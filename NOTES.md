@@ -33,6 +33,7 @@
 - A move is too long if the range would pass the top of the address space at either place, even where only its holes would. It isn't limited to 2^28 pages.
 - A move returns how many mapped pages its range held. The range may have holes, and may overlap its new place. Moving it to where it is, or with nothing mapped in it, succeeds and changes nothing.
 - A move takes about as long as unmapping the range and mapping each extent again, or less.
+- A moved extent of over 64 pages becomes a large range, however it was mapped. A large range's shorter pieces move page by page if the move has 64 pages or fewer, or its extents average under 8 pages.
 - Asking for a gap that's longer than its range isn't refused. There's just none.
 - Mapping a page that's already mapped is refused, even to the same frame. To give a page another frame, unmap it first.
 - Several pages may share a frame. The table keeps no permissions, and doesn't track which frames are in use.

@@ -1,5 +1,5 @@
 # pagetable
-A guarded page table for very sparse 64-bit address spaces, with 4 KiB pages. Each entry has a *guard*, a run of address bits that must match and is then skipped, so there are no empty levels. Nodes widen where pages are dense and narrow as they leave. They all live in a simulated arena, which never takes more than 128 bytes for each mapped page, and usually takes 6 to 30. Whole ranges can be mapped, listed, unmapped and searched for room, and one of 1 TiB takes under 10 KB.
+A guarded page table for very sparse 64-bit address spaces, with 4 KiB pages. Each entry has a *guard*, a run of address bits that must match and is then skipped, so there are no empty levels. Nodes widen where pages are dense and narrow as they leave. They all live in a simulated arena, which never takes more than 128 bytes for each mapped page, and usually takes 6 to 30. Whole ranges can be mapped, listed, moved, unmapped and searched for room, and one of 1 TiB takes under 10 KB.
 
 Add it to your project with `stet add PATH/TO/THIS/FOLDER sandbox/pagetable`.
 
@@ -16,9 +16,10 @@ fn main() {
   _ = pages.unmap(0x7f00_0000_1000)
   Console.print("{pages.translate(0x7f00_0000_1abc) is none}")  // true
 
-  // Find room for 8 GiB in the lowest 1 TiB, map it, and then clear the whole space.
+  // Find room for 8 GiB in the lowest 1 TiB, map it, move it, and then clear the whole space.
   slot = pages.find_gap(0, 1 << 28, 1 << 21) else panic("the table is empty")
   pages.map_range(slot, 1 << 21, 0x10_0000)
+  _ = pages.move_range(slot, 1 << 21, 0x7f00_0000_0000)
   for extent in pages.unmap_range(0, 1 << 52) {
     Console.print("{extent.count} frames from 0x{extent.frame.hex(1)} are free")
   }
@@ -32,15 +33,16 @@ fn main() {
 | `map_range(start, count, frame)` | Maps a range to adjacent frames, given the first. It maps every page or none, and at most 2^28 (`max_map_count`). |
 | `list_range(start, count)` | Returns the range's mapped pages as extents, lowest first, each as long as it can be within the range. |
 | `unmap_range(start, count)` | Unmaps whatever is mapped in the range, and returns what listing it would have. |
+| `move_range(start, count, new_start)` | Moves each mapped page of the range to the same offset from `new_start`, with its frame, and returns how many there were. It moves all or none. The range may have holes, overlap its new place, and be of any length. |
 | `find_gap(start, count, gap_count)` | Returns the lowest address at which `gap_count` unmapped pages lie wholly inside the range, or none. |
 | `translate(address)` | Returns the physical address, or none for a fault. |
 | `walk_length(address)` | Says how many nodes and lists that translation reads a slot from. |
 | `page_count`, `arena_bytes()` | How many pages are mapped, and the arena's size with its free blocks. |
 
 A *range* is a first address and a count of pages, from 0 up, so 2^52 pages at 0 is the whole space. An `Extent { page, frame, count }` is adjacent pages that are mapped to adjacent, rising frames. Range calls mix freely with the others. Each fails with the first of these that applies:
-1. `:misaligned`, naming the range's first address, or else the frame.
-2. `:too_long`, naming the range's first address, if its pages or frames would pass the top of the address space, or a map has over 2^28 pages.
-3. `:already_mapped`, for a map, naming the range's lowest mapped page.
+1. `:misaligned`, naming the range's first address, or else the frame or the new address.
+2. `:too_long`, naming the range's first address, if its pages or frames would pass the top of the address space, at either place for a move, or a map has over 2^28 pages.
+3. `:already_mapped`, for a map, naming the range's lowest mapped page. For a move, it names the lowest mapped page outside the range that a moved page would land on. A page that only lies under one of the range's holes stays as it is.
 
 Tables can't be compared with `==`, since two with the same mappings may be laid out differently. Compare their lists instead.
 
@@ -52,6 +54,7 @@ The demo shows a table growing and shrinking: `stet build demo/main.stet -o tmp/
 - **A node or a list widens** when the wider one would be at least half full, and **narrows** when it's down to a quarter. A node with a single child is replaced by that child.
 - **Resizing** (tree/rebuild.stet) builds a subtree again from its leaves. A node that was built over n leaves then waits for n / 8 changes to reach it. A node that's made above it meanwhile can be resized at once, but leaves it whole until it has seen as many changes itself. Likewise, each map and unmap pays for merging four pages into a leaf. So a few well-placed pages can't keep a large table rebuilding.
 - **A range of over 64 pages** (tree/ranges.stet) is stored as *solid* runs (tree/solid.stet), which are never copied into a list or split into pages. They're cut where slots meet, and joined again when the cuts aren't needed. A node stops widening once they fill 16 of its slots. A shorter range is mapped page by page.
+- **A move** lists its range, checks where each extent would land, unmaps the range and maps the extents again. Short pieces of a large range stay solid, unless the move has 64 pages or fewer, or its extents average under 8.
 - **Lists of extents and gaps** (tree/extents.stet, tree/search.stet) come from one search, for the first mapped page in a range. It passes over empty slots 512 or more at a time (tree/census.stet).
 - **The arena** (tree/arena.stet, tree/pool.stet) reuses free blocks, and the table is repacked whenever it would pass its bound, or is mostly free.
 
@@ -88,24 +91,28 @@ These are for ranges, and test/ranges.stet runs them all.
 |-|-:|-:|
 | Map 1 TiB, cut 1,000 guard pages out of it, and unmap it. No walk is over 6 | 20 ms | 1.5 MB |
 | Unmap 1 TiB and map it again, among 200,000 objects | 40 µs | 6.3 MB |
+| Move 2 TiB up by a page | 0.3 ms | 10 KB |
+| Move 1 TiB that has 1,000 guard pages. No walk is over 6 | 50 ms | 1.4 MB |
 | Find a gap of 16 pages among those objects | 0.1 µs | |
 | Search and unmap a hole of a million pages in a list | 10 µs | |
 
 - A hole in a large range takes up to about 2 KB and 15 µs, and so does a neighbor that touches it with other frames. A range with a hole every few pages takes about 20 bytes a page.
+- A move takes about as long as unmapping the range and mapping each extent by hand. For a large range with a hole every 9 to 64 pages, it takes from a fifth of that time to about one and a half times. The arena may grow, most of all for such a range: 16 GiB with a hole every 64 pages went from 2 MB to between 6 and 26 MB, where a move by hand left 29 to 67 MB.
 - Range calls take time for each page of a list that they go through, and a large range that's mapped into a list's hole splits that list.
 
 ## What's proved, checked and tested
-**Proved,** for every table that any maps and unmaps can make, of pages or of ranges:
+**Proved,** for every table that any maps, unmaps and moves can make, of pages or of ranges:
 - **Every answer is right.** A new table faults everywhere. After `map`, each address in the page translates to the same offset in its frame. After `unmap`, each of them faults. Either way every other address answers as it did before, whatever was resized, merged, split or repacked.
 - **Only a bad call is refused.** `map` is refused exactly when an address is misaligned or the page already translates, and `unmap` exactly when its address is misaligned. A refused call changes nothing, and nor does unmapping a page that faults. `unmap` returns what the page translated to.
 - **A range map or unmap changes just its own pages.** After `map_range`, each address in the range translates to the same offset from its first frame. After `unmap_range`, each of them faults. Every other address answers as it did, and `page_count` changes by the number of pages that came or went.
+- **A move keeps each translation, and loses no page.** After `move_range`, each mapped address of the range translates at its new place to what it did at its old one. Any other address in the range faults, and all the rest answer as they did. It returns the number of mapped pages that the range held, and `page_count` stays the same. A move to where the range is, or of no mapped pages, changes nothing.
 - **A list tells exactly what translates in its range,** lowest first, and no two of its extents could be one. `unmap_range` returns such a list of the table as it was.
 - **A gap holds no mapped page,** lies inside its range, and is the lowest that does. `find_gap` returns none only if there's none.
-- **Only a bad range is refused:** one that's misaligned or too long, or for a map, one in which some address already translates. A refused call changes nothing.
+- **Only a bad range is refused:** one that's misaligned or too long, for a map one in which some address already translates, or for a move one that would bring a page onto a mapped page outside the range. A refused call changes nothing.
 - **The arena takes at most 128 bytes for each mapped page,** with its free blocks, and `page_count` is the number of those pages.
 - **A node or a list is at least half full when it's given its width,** whether it's new, wider or narrower. A list is always over a quarter full.
 - **Every node has at least two children,** and `walk_length` is never over 52.
-- `translate` never panics or allocates. It, the maps, the unmaps, `list_range`, `find_gap` and `walk_length` never loop forever.
+- `translate` never panics or allocates. It, the maps, the unmaps, `move_range`, `list_range`, `find_gap` and `walk_length` never loop forever.
 
 These rest on the claim on `PageTable`, which every edit has to keep: each entry in the tree is well formed and in the right slot, each run stays within both address spaces, each list's ring and packing hold just its pages' frames, and no two blocks overlap. tree/subtree.stet says what that means, in the words of tree/model.stet and tree/ring.stet, and the lemmas are mostly in tree/proofs/. The `model` and the other `ProofOnly` values exist only for the proofs, and cost nothing as the program runs.
 
@@ -121,7 +128,7 @@ These rest on the claim on `PageTable`, which every edit has to keep: each entry
 **Only tested:**
 - `map` and `unmap` don't panic. The table is compared with a plain Map through generated maps and unmaps, with every kind of frame, and at every address that's one bit from a mapped page. test/sandbox.stet compares a checksum of the whole load's answers with the one from the earlier table.
 - The range calls don't panic. They're compared with the same Map, and with a list of extents for ranges of up to 1 TiB.
-- Large ranges stay small and quick, with short walks. test/ranges.stet tries them with guard pages, among 200,000 objects that are near or far, and inside a heap that was mapped page by page.
+- Large ranges stay small and quick, with short walks. test/ranges.stet tries them with guard pages, among 200,000 objects that are near or far, and inside a heap that was mapped page by page. It also moves them, and times a move against one by hand.
 - Nodes and lists do widen, nodes do narrow, and walks are short. test/large.stet tries a million pages in each layout. test/mixed.stet maps a 1 GiB heap before and after 200,000 objects, and then churns both. At the end of each stage, no walk is over 3 in the heap, or over 6 to an object. test/crowds.stet adds objects around 60 large crowds of others. In each, the mean walk is within 3 steps of what a random order gives.
 - Large rebuilds stay rare, no block leaks, and a repacked table takes under 80 bytes a page.
 - A node's count of its unguarded children is right. Its counts of solid runs are never too high. Those are only hints of when to resize.
