@@ -105,12 +105,12 @@ These are for ranges, and test/ranges.stet runs them all.
 - **Every answer is right.** A new table faults everywhere. After `map`, each address in the page translates to the same offset in its frame. After `unmap`, each of them faults. Either way every other address answers as it did before, whatever was resized, merged, split or repacked.
 - **Only a bad call is refused.** `map` is refused exactly when an address is misaligned or the page already translates, and `unmap` exactly when its address is misaligned. A refused call changes nothing, and nor does unmapping a page that faults. `unmap` returns what the page translated to.
 - **A range map or unmap changes just its own pages.** After `map_range`, each address in the range translates to the same offset from its first frame. After `unmap_range`, each of them faults. Every other address answers as it did, and `page_count` changes by the number of pages that came or went.
-- **A move keeps each translation, and loses no page.** After `move_range`, each mapped address of the range translates at its new place to what it did at its old one. Any other address in the range faults, and all the rest answer as they did. It returns the number of mapped pages that the range held, and `page_count` stays the same. A move to where the range is, or of no mapped pages, changes nothing.
-- **A list tells exactly what translates in its range,** lowest first, and no two of its extents could be one. `unmap_range` returns such a list of the table as it was.
+- **A move keeps each translation, and loses no page.** After `move_range`, each mapped address of the range translates at its new place to what it did at its old one. Wherever no page lands, an address faults if it's in the old range, and otherwise answers as it did. So a hole needn't fault at its new place. It returns the number of mapped pages that the range held, and `page_count` stays the same. A move to where the range is, or of no mapped pages, changes nothing.
+- **`list_range` tells exactly what translates in its range,** lowest first, and no two of its extents could be one. `unmap_range` returns the same for the table as it was.
 - **A gap holds no mapped page,** lies inside its range, and is the lowest that does. `find_gap` returns none only if there's none.
-- **Only a bad range is refused:** one that's misaligned or too long, for a map one in which some address already translates, or for a move one that would bring a page onto a mapped page outside the range. A refused call changes nothing.
+- **Only a bad range is refused.** A range call is refused exactly when it's misaligned or too long, or a map covers a mapped page, or a move would put a page on a mapped one that isn't moving. A refused call changes nothing.
 - **The arena takes at most 128 bytes for each mapped page,** with its free blocks, and `page_count` is the number of those pages.
-- **A node or a list is at least half full when it's given its width,** whether it's new, wider or narrower. A list is always over a quarter full.
+- **A node or a list of frames is at least half full when it's given its width,** whether it's new, wider or narrower. A list is always over a quarter full.
 - **Every node has at least two children,** and `walk_length` is never over 52.
 - `translate` never panics or allocates. It, the maps, the unmaps, `move_range`, `list_range`, `find_gap` and `walk_length` never loop forever.
 
@@ -120,8 +120,9 @@ These rest on the claim on `PageTable`, which every edit has to keep: each entry
 - They're about calls that return. Only `translate` is proved never to panic, and the arena can outgrow the host's memory.
 - The bound is on what `arena_bytes` returns. That this counts every node and list is only tested.
 - The half-full rule is claimed of the three functions that choose a width: `rebuild.build`, `tree.insert_beside` and `leaf.merge`. Another that's added will need the same claim.
-- They don't limit time, or ask for any widening. A table that rebuilt itself on every call would pass them, and so would one whose nodes all had two slots, or that gave a large range an entry for each page.
-- They don't say which `Refusal` a call gives, or that `walk_length` counts the steps that `translate` takes.
+- They don't limit time, or ask for any widening. A table that rebuilt itself on every call would pass them, and so would one whose nodes all had two slots.
+- They don't keep a large range small, before or after a move. The bound would let a range of 1 TiB take 32 GiB.
+- They don't say which `Refusal` a call gives, which address it names, or that `walk_length` counts the steps that `translate` takes.
 
 **Checked as it runs,** with a panic if a bug ever broke it: indexes, overflows, and a few of the tree's own assumptions, such as that a rebuild has some leaves. The bound on space and the half-full rule need no such check.
 
