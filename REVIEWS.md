@@ -30,3 +30,21 @@ I read the code and its claims, above all for ranges and moves. I ran over 21,00
 **For the owner to decide:**
 - **Should a move be refused if a mapped page lies under one of its holes?** NOTES.md lets that page stay. Map 3 pages at 0x10000, unmap the middle one as a guard, and map another object at 0x21000. Moving the 3 pages to 0x20000 succeeds, and the guard's place no longer faults. Moving them back returns 3, and takes the other object to 0x11000.
 - **How much may a move grow a large range that has evenly spaced guard pages?** Rule 12 says that it stays small, and README.md says that the arena may grow. 64 GiB at 0x100_0000_0000 with a guard every 256 pages goes from 2 MB to 45 MB when it moves up one page, though building it there takes 39 MB too. 16 GiB with a guard every 64 pages stays at 2 MB if it moves alone to another round address, but with 600,000 single pages in the same move, the table goes from 11 MB to 42 MB.
+
+## 2027-01-08, second review
+The code is the same as in the last review, so I looked elsewhere. I called the package from another project, and went through its unproved guards. I timed lists and gaps after different histories, grew regions up and down past 16 GiB, and filled guard pages again with their own frames or with others. I ran 2,530 random tables with regions of up to 4 million pages, at both ends of the address space and with frames on both sides of 16 TiB, each with timed cycles of calls. I also raced 704 moves against moves by hand, and compared the walks in 516 tables of mixed ranges with those that a random order gives. No mean walk was over about 2 steps longer, and the longest was 11. Nothing panicked or gave a wrong answer. Both bugs are about time, which I measured after `stet build`.
+
+**Bugs,** neither fixed yet:
+1. **Listing a large range, or finding a gap past it, takes time for each of its pages if it was mapped next to a dense heap.**
+   - Input: map 4,200,000 adjacent pages singly from 0x100_0000_0000, lowest first, page i to frame `i * 4096`. Then `map_range(0x104_0164_0000, 500_000, 0x100_0000_0000)`, which starts where the heap ends. Call `find_gap(0x104_0164_0000, 1 << 28, 16)` 10,000 times, and then `list_range(0x104_0164_0000, 500_000)` as often.
+   - Right: well under a second. Rule 11 in NOTES.md says that no range call spends time on each page of a large range that one call mapped, and these calls resize nothing. Each 10,000 take under 1 ms without the heap, and 22 ms if the range follows a heap of 4,100,000 pages.
+   - Seen: 119 s for the gaps and 133 s for the lists, or 13 ms to return one extent. The answers were right. A list was as slow after 2 million maps and unmaps of a far-off page, and only sped up after about 19,000 in the heap itself.
+   - It doesn't need 16 GiB. Map 1,050,000 pages from the same address, one in every three, and then a range of 200,000 at 0x103_010b_0000. Each of the two calls on that range then takes 2 ms.
+2. **Moving a large range takes five times as long as by hand if evenly spaced pages in it have other frames, as they may after copy-on-write.**
+   - Input: `map_range(0x7f12_3456_7000, 1 << 18, 0)`. For i from 0 to 8,191, unmap its page number `32 * i`, counted from its start, and map that page to frame `0x100_0000_0000 + i * 4096`. Then move the 2^18 pages up by a page, 100 times in a row.
+   - Right: about 1.8 s, which is what unmapping the range and mapping each extent takes. The ticket, NOTES.md and README.md all say that a move takes about as long as by hand, or less.
+   - Seen: 10 to 11 s, and the same if each move is by 1 TiB. Unlike in the last review's second bug, the table holds nothing else, and every move is slow. One move of 2^19 pages, with every 17th or 33rd replaced, took 9 or 10 times as long as by hand. If the pages are chosen at random, it's only 1.3 times.
+   - Plain holes show it less. With every ninth page of 2^19 unmapped from that address, a move up by a page takes about three times as long as by hand, where README.md says up to about one and a half.
+
+**For the owner to decide:**
+- **May holes cost more once there are very many?** README.md gives up to about 15 µs each. Cutting 100,000 scattered guard pages out of 1 TiB averaged 42 µs. Mapping 30,000 ranges of 4 GiB, a page apart, averaged 48 µs, against 15 µs for 8,000.
