@@ -814,7 +814,8 @@ test "a range may move onto part of itself, to where it is, or with nothing in i
 
   before = copy pages
   expect pages.move_range(0xf000, 4, 0xf000) == 4
-  expect pages.move_range(0x80000, 8, each(0x90000, 0xf000)) == 0
+  expect pages.move_range(0x80000, 8, 0x90000) == 0
+  expect pages.move_range(0x80000, 8, 0xf000) fails :already_mapped(0xf000)
   expect pages.move_range(0xf000, 0, 0x10000) == 0
   expect pages.is_laid_out_as(before)
 }
@@ -849,12 +850,37 @@ test "a move that would land on a page that stays is refused, and changes nothin
   expect pages.is_laid_out_as(before)
 }
 
-test "a page under one of a moved range's holes stays as it is" {
-  var pages = five_single_pages()
-  pages.map(0x41000, 0x77000)
-  expect pages.move_range(0x4000, 3, 0x40000) == 2
-  expect pages.list_range(0x4000, 1 << 20)
-    == [extent(0x40000, 0x20000, 1), extent(0x41000, 0x77000, 1), extent(0x42000, 0x22000, 1)]
+// Three pages with a guard in the middle, and another object further on.
+fn guarded_region_and_object() -> PageTable {
+  var pages = PageTable.new()
+  pages.map_range(0x10000, 3, 0x50000)
+  _ = pages.unmap(0x11000)
+  pages.map(0x21000, 0x90000)
+  pages
+}
+
+test "a move is refused if a guard page would fall on another object" {
+  var pages = guarded_region_and_object()
+  before = copy pages
+  expect pages.move_range(0x10000, 3, 0x20000) fails :already_mapped(0x21000)
+  expect pages.is_laid_out_as(before)
+  pages.map(0x22000, 0xa0000)
+  expect pages.move_range(0x10000, 3, 0x20000) fails :already_mapped(0x21000)
+
+  for page in [0x21000, 0x22000] { _ = pages.unmap(u64(page)) }
+  expect pages.move_range(0x10000, 3, 0x20000) == 2
+  expect pages.list_range(0, all_pages)
+    == [extent(0x20000, 0x50000, 1), extent(0x22000, 0x52000, 1)]
+}
+
+test "a range with nothing mapped needs a free place too, and its own pages are never in the way" {
+  var pages = guarded_region_and_object()
+  expect pages.move_range(0x80000, 8, 0x20000) fails :already_mapped(0x21000)
+  expect pages.move_range(0x80000, 8, 0x19000) == 0
+  expect pages.move_range(0x80000, 0, 0x21000) == 0
+  expect pages.move_range(0x10000, 3, 0x11000) == 2
+  expect pages.list_range(0, all_pages)
+    == [extent(0x11000, 0x50000, 1), extent(0x13000, 0x52000, 1), extent(0x21000, 0x90000, 1)]
 }
 
 test "a move may take over 2^28 pages, and they stay small" {
