@@ -999,16 +999,12 @@ fn Twins.move_range(edit self, start: u64, count: u64, new_start: u64) {
   moving = @model.keys().filter(page => is_within(page, start, count)).sorted()
   var after = copy @model
   for page in moving { _ = after.swap_remove(page) }
-  for page in moving {
-    new_page = new_start + (page - start)
-    if after.has(new_page) {
-      expect outcome == :refused(:already_mapped(new_page))
-      return
-    }
-
-    after[new_page] = @model[page]
+  if after.keys().filter(page => is_within(page, new_start, count)).min() is some(lowest) {
+    expect outcome == :refused(:already_mapped(lowest))
+    return
   }
 
+  for page in moving { after[new_start + (page - start)] = @model[page] }
   expect outcome == :moved(u64(moving.size))
   @model = after
   for page in moving { @compare_at(page) }
@@ -1161,12 +1157,12 @@ fn Ranges.move(edit self, first: u64, end: u64, new_first: u64) -> Outcome {
   moving = @between(first, end)
   var after = copy self
   after.replace(first, end, [])
+  if after.between(new_first, new_first + (end - first)).first() is some(lowest) {
+    return :refused(:already_mapped(lowest.page))
+  }
+
   for range in moving {
     moved = Extent { ..range, page: new_first * 4096 + (range.page - first * 4096) }
-    if after.between(moved.page / 4096, end_of(moved)).first() is some(lowest) {
-      return :refused(:already_mapped(lowest.page))
-    }
-
     after.replace(moved.page / 4096, end_of(moved), [moved])
   }
 
