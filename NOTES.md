@@ -1,7 +1,7 @@
 # Notes
 
 ## Open questions about the spec
-- **What if a moved page would land on a mapped page that isn't moving?** The ticket lists no refusal for that, but replacing the page would break rule 1. So the move is refused as already mapped, naming the lowest such page, and changes nothing. To replace pages, unmap them first. A page that only lies under one of the range's holes isn't in the way, and stays as it is, just as it would if the range were moved by hand.
+None.
 
 ## Rules that must always hold
 1. A mapped page translates to the frame that I gave it, until I unmap it, whatever happens to other pages.
@@ -16,7 +16,7 @@
 10. A gap never holds a mapped page, and is the lowest that lies wholly inside its range. A gap of 0 pages is at the range's first address.
 11. No range call spends time on each unmapped page, or on each page of a large range that one call mapped. Apart from resizing, none goes through the mappings outside its range, or for a move outside its two places, and finding a gap stops at its answer.
 12. A large range stays small, with short walks, when other pages come and go around it, when either kind of unmap cuts scattered guard pages out of it, and after it has moved.
-13. Each address that a move takes translates, at its new place, to what it did at its old one. That counts as unmapping it from its old place.
+13. After a move, every address in the new place answers as its old one did, so a hole still faults. That counts as unmapping the pages from their old place. No mapped page outside the old range changes.
 
 ## Other rules
 - Pages are 4 KiB, and both virtual and physical addresses have 64 bits.
@@ -31,7 +31,8 @@
 - A range call gives the first refusal that applies, even with a count of 0: misaligned, then too long, then already mapped. Too long names the range's first address, and a map's already mapped names its lowest mapped page.
 - If both of a map's addresses are misaligned, the refusal names the page. If both of a move's are, it names the range's first address.
 - A move is too long if the range would pass the top of the address space at either place, even where only its holes would. It isn't limited to 2^28 pages.
-- A move returns how many mapped pages its range held. The range may have holes, and may overlap its new place. Moving it to where it is, or with nothing mapped in it, succeeds and changes nothing.
+- A move returns how many mapped pages its range held. The range may have holes, and may overlap its new place. Moving it to where it is, or with nothing mapped in it, changes nothing.
+- A move is refused as already mapped if its new place holds any mapped page that's outside the old range, even under a hole, and even if the range has nothing mapped. It names the lowest such page. A move of 0 pages has nothing in its way.
 - A move takes about as long as unmapping the range and mapping each extent again, or less.
 - A moved extent of over 64 pages becomes a large range, however it was mapped. A large range's shorter pieces move page by page if the move has 64 pages or fewer, or its extents average under 8 pages.
 - Asking for a gap that's longer than its range isn't refused. There's just none.

@@ -42,7 +42,7 @@ fn main() {
 A *range* is a first address and a count of pages, from 0 up, so 2^52 pages at 0 is the whole space. An `Extent { page, frame, count }` is adjacent pages that are mapped to adjacent, rising frames. Range calls mix freely with the others. Each fails with the first of these that applies:
 1. `:misaligned`, naming the range's first address, or else the frame or the new address.
 2. `:too_long`, naming the range's first address, if its pages or frames would pass the top of the address space, at either place for a move, or a map has over 2^28 pages.
-3. `:already_mapped`, for a map, naming the range's lowest mapped page. For a move, it names the lowest mapped page outside the range that a moved page would land on. A page that only lies under one of the range's holes stays as it is.
+3. `:already_mapped`, for a map, naming the range's lowest mapped page. For a move, it names the lowest mapped page in the new place that's outside the old range, even if that's under a hole, or the range has nothing mapped.
 
 Tables can't be compared with `==`, since two with the same mappings may be laid out differently. Compare their lists instead.
 
@@ -105,10 +105,10 @@ These are for ranges, and test/ranges.stet runs them all.
 - **Every answer is right.** A new table faults everywhere. After `map`, each address in the page translates to the same offset in its frame. After `unmap`, each of them faults. Either way every other address answers as it did before, whatever was resized, merged, split or repacked.
 - **Only a bad call is refused.** `map` is refused exactly when an address is misaligned or the page already translates, and `unmap` exactly when its address is misaligned. A refused call changes nothing, and nor does unmapping a page that faults. `unmap` returns what the page translated to.
 - **A range map or unmap changes just its own pages.** After `map_range`, each address in the range translates to the same offset from its first frame. After `unmap_range`, each of them faults. Every other address answers as it did, and `page_count` changes by the number of pages that came or went.
-- **A move keeps each translation, and loses no page.** After `move_range`, each mapped address of the range translates at its new place to what it did at its old one. Wherever no page lands, an address faults if it's in the old range, and otherwise answers as it did. So a hole needn't fault at its new place. It returns the number of mapped pages that the range held, and `page_count` stays the same. A move to where the range is, or of no mapped pages, changes nothing.
+- **A move keeps each translation and each hole, and loses no page.** After `move_range`, every address in the new place answers as its old one did, so a guard page still faults. The rest of the old range faults, and every other address answers as it did. It returns the number of mapped pages that the range held, and `page_count` stays the same. A move to where the range is, or of no mapped pages, changes nothing.
 - **`list_range` tells exactly what translates in its range,** lowest first, and no two of its extents could be one. `unmap_range` returns the same for the table as it was.
 - **A gap holds no mapped page,** lies inside its range, and is the lowest that does. `find_gap` returns none only if there's none.
-- **Only a bad range is refused.** A range call is refused exactly when it's misaligned or too long, or a map covers a mapped page, or a move would put a page on a mapped one that isn't moving. A refused call changes nothing.
+- **Only a bad range is refused.** A range call is refused exactly when it's misaligned or too long, or a map covers a mapped page, or a move's new place holds a mapped page that isn't moving. A refused call changes nothing.
 - **The arena takes at most 128 bytes for each mapped page,** with its free blocks, and `page_count` is the number of those pages.
 - **A node or a list of frames is at least half full when it's given its width,** whether it's new, wider or narrower. A list is always over a quarter full.
 - **Every node has at least two children,** and `walk_length` is never over 52.
