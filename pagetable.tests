@@ -907,13 +907,36 @@ test "a large range stays small when it moves, though guard pages cut it into sh
 test "a range with a hole every few pages moves just as it would by hand" {
   var pages = one_range(1 << 40, 4096)
   for n in 1..u64(512) { _ = pages.unmap((1 << 40) + n * 8 * 4096) }
-  var by_hand = copy pages
-  for piece in by_hand.unmap_range(1 << 40, 4096) {
-    by_hand.map_range(piece.page + 4096, piece.count, piece.frame)
+  pages.expect_to_move_as_by_hand(1 << 40, 4096, (1 << 40) + 4096)
+}
+
+// Free blocks are compared too, so a move can't have built anything more along the way.
+fn PageTable.expect_to_move_as_by_hand(edit self, start: u64, count: u64, new_start: u64) {
+  var by_hand = copy self
+  for piece in by_hand.unmap_range(start, count) {
+    by_hand.map_range(new_start + (piece.page - start), piece.count, piece.frame)
   }
 
-  _ = pages.move_range(1 << 40, 4096, (1 << 40) + 4096)
-  expect pages.is_laid_out_as(by_hand)
+  _ = @move_range(start, count, new_start)
+  expect @is_laid_out_as(by_hand)
+}
+
+test "any move does just the resizing that one by hand would" (seed: u64) {
+  var rng = random.new(seed)
+  count = u64(rng.between(1, 1 << rng.between(6, 10)))
+  var pages = one_range(tib_start, count)
+  stride = u64(rng.between(2, 80))
+  replace_chance = [0.0, 0.5, 1.0][rng.below(3)]
+  for n in 1..=(count - 1) / stride {
+    _ = pages.unmap(tib_start + n * stride * 4096)
+    if rng.chance(replace_chance) { pages.map(tib_start + n * stride * 4096, 0) }
+  }
+
+  for number in numbers_below(2 * Int(count)) { pages.map(number * 4096, 0) }
+  hole = u64(rng.below(Int(count))) * 4096
+  _ = pages.unmap_range(hole, count)
+  new_start = [hole, tib_start + 4096, 1 << 50][rng.below(3)]
+  pages.expect_to_move_as_by_hand(tib_start, count, new_start)
 }
 
 test "a few pages of a large range can move into a list without splitting it" {
