@@ -26,6 +26,7 @@ None.
 - One call may pause to resize, for about 0.1 s for each million pages, and hostile placement may make calls some 20 times slower than those on scattered pages.
 - It's enough that tests, and not proofs, show that changes never panic.
 - A large range has over 64 pages. A shorter one is mapped page by page, and costs what that does.
+- A large range counts as small if it takes up to about 2 KB more for each hole or replaced page, before or after a move.
 - A node may stop widening once large ranges fill 16 of its slots. Dense pages beside them widen in nodes beneath it, which adds a step to their walks.
 - A range may have 0 pages, and may end exactly at the top of the address space. Nothing wraps around, so an extent ends at the last frame.
 - A range call gives the first refusal that applies, even with a count of 0: misaligned, then too long, then already mapped. Too long names the range's first address, and a map's already mapped names its lowest mapped page.
@@ -33,8 +34,8 @@ None.
 - A move is too long if the range would pass the top of the address space at either place, even where only its holes would. It isn't limited to 2^28 pages.
 - A move returns how many mapped pages its range held. The range may have holes, and may overlap its new place. Moving it to where it is, or with nothing mapped in it, changes nothing.
 - A move is refused as already mapped if its new place holds any mapped page that's outside the old range, even under a hole, and even if the range has nothing mapped. It names the lowest such page. A move of 0 pages has nothing in its way.
-- A move takes about as long as unmapping the range and mapping each extent again, or less.
-- A moved extent of over 64 pages becomes a large range, however it was mapped. A large range's shorter pieces move page by page if the move has 64 pages or fewer, or its extents average under 8 pages.
+- A move takes about as long as unmapping the range and mapping each extent again, and at most twice as long. It needn't leave the arena any smaller than that would.
+- A moved extent of over 64 pages becomes a large range, however it was mapped. A shorter one moves page by page, even if it was part of a large range.
 - Asking for a gap that's longer than its range isn't refused. There's just none.
 - Mapping a page that's already mapped is refused, even to the same frame. To give a page another frame, unmap it first.
 - Several pages may share a frame. The table keeps no permissions, and doesn't track which frames are in use.

@@ -54,7 +54,7 @@ The demo shows a table growing and shrinking: `stet build demo/main.stet -o tmp/
 - **A node or a list widens** when the wider one would be at least half full, and **narrows** when it's down to a quarter. A node with a single child is replaced by that child.
 - **Resizing** (tree/rebuild.stet) builds a subtree again from its leaves. A node that was built over n leaves then waits for n / 8 changes to reach it. A node that's made above it meanwhile can be resized at once, but leaves it whole until it has seen as many changes itself. Likewise, each map and unmap pays for merging four pages into a leaf. So a few well-placed pages can't keep a large table rebuilding.
 - **A range of over 64 pages** (tree/ranges.stet) is stored as *solid* runs (tree/solid.stet), which are never copied into a list or split into pages. They're cut where slots meet, and joined again when the cuts aren't needed. A node stops widening once they fill 16 of its slots. A shorter range is mapped page by page.
-- **A move** lists its range, checks where each extent would land, unmaps the range and maps the extents again. Short pieces of a large range stay solid, unless the move has 64 pages or fewer, or its extents average under 8.
+- **A move** searches its new place for a page that's in the way. It then lists its range, unmaps it and maps each extent again, just as a caller would by hand.
 - **Lists of extents and gaps** (tree/extents.stet, tree/search.stet) come from one search, for the first mapped page in a range. It passes over empty slots 512 or more at a time (tree/census.stet).
 - **The arena** (tree/arena.stet, tree/pool.stet) reuses free blocks, and the table is repacked whenever it would pass its bound, or is mostly free.
 
