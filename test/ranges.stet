@@ -18,6 +18,8 @@ fn main() {
 
   for frame_stride in [1, 2] { live_in_a_heap(u64(frame_stride)) }
   for page_stride in [1, 8] { search_a_hole(u64(page_stride)) }
+  read_after_a_heap(4_200_000, 1, 500_000, gap: 0x104_7b76_0000)
+  read_after_a_heap(1_050_000, 3, 200_000, gap: 0x103_31df_0000)
   move_two_tib()
   move_with_guard_pages()
   for page_stride in [1, 16] { move_single_pages(u64(page_stride)) }
@@ -162,6 +164,21 @@ fn search_a_hole(page_stride: u64) {
       if pages.find_gap(start, count, count) != start { panic("the hole wasn't found") }
       pages.map(start, 0)
       if pages.unmap_range(start, count).size != 1 { panic("the hole wasn't empty") }
+    }
+  })
+}
+
+// The range starts where the heap ends, in the empty half of a node that has just widened.
+fn read_after_a_heap(heap_count: u64, page_stride: u64, count: u64, gap: u64) {
+  var pages = PageTable.new()
+  step = page_stride * page_size
+  for n in 0..heap_count { pages.map(heap_start + n * step, n * page_size) }
+  range = Extent { page: heap_start + heap_count * step, frame: heap_start, count }
+  map(edit pages, range)
+  within_time("reading a range after a heap", 1s, () => {
+    for _ in 0..10_000 {
+      if pages.find_gap(range.page, 1 << 28, 16) != gap { panic("the gap wasn't found") }
+      if pages.list_range(range.page, count) != [range] { panic("the range wasn't whole") }
     }
   })
 }
