@@ -14,7 +14,7 @@ None.
 8. A range map or unmap changes exactly the pages that the same single calls would. A page is the same whichever call mapped it, and the page count counts each one.
 9. A range's list tells exactly what translates in it, as extents, lowest first, each as long as it can be within the range. Unmapping the range returns the same list.
 10. A gap never holds a mapped page, and is the lowest that lies wholly inside its range. A gap of 0 pages is at the range's first address.
-11. No range call spends time on each unmapped page, or on each page of a large range that one call mapped. Apart from resizing, none goes through the mappings outside its range, or for a move outside its two places, and finding a gap stops at its answer.
+11. No range call spends time on each unmapped page, or on each page of a large range that one call mapped, wherever it lies. Apart from resizing, none goes through the mappings outside its range, or for a move outside its two places, and finding a gap stops at its answer.
 12. A large range stays small, with short walks, when other pages come and go around it, when either kind of unmap cuts scattered guard pages out of it, and after it has moved.
 13. After a move, every address in the new place answers as its old one did, so a hole still faults. That counts as unmapping the pages from their old place. No mapped page outside the old range changes.
 
@@ -27,7 +27,7 @@ None.
 - It's enough that tests, and not proofs, show that changes never panic.
 - A large range has over 64 pages. A shorter one is mapped page by page, and costs what that does.
 - A large range counts as small if it takes up to about 2 KB more for each hole or replaced page, before or after a move.
-- A node may stop widening once large ranges fill 16 of its slots. Dense pages beside them widen in nodes beneath it, which adds a step to their walks.
+- A node may stop widening once large ranges fill 16 of its slots. Dense pages beside them widen in nodes beneath it, which adds a step to their walks. A node narrows at once for a range that would fill 128 of its slots, so mapping one beside a heap may pause to resize.
 - A range may have 0 pages, and may end exactly at the top of the address space. Nothing wraps around, so an extent ends at the last frame.
 - A range call gives the first refusal that applies, even with a count of 0: misaligned, then too long, then already mapped. Too long names the range's first address, and a map's already mapped names its lowest mapped page.
 - If both of a map's addresses are misaligned, the refusal names the page. If both of a move's are, it names the range's first address.

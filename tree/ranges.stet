@@ -5,6 +5,7 @@ import ./frames
 import ./leaf
 import ./model as models { Area, Model, is_cleared, is_vacant }
 import ./node { is_live }
+import ./pool { Pool }
 import ./rebuild
 import ./solid
 import ./subtree { has_children, holds }
@@ -21,6 +22,7 @@ pub fn insert(
   end: Int,
   was: ProofOnly<Model>,
   area: ProofOnly<Area>,
+  is_root: Bool = false,
 ) -> Entry {
   proved require holds(arena, tree, was, area), area.is_aligned(), area.contains(run.area())
   proved require run.is_valid_leaf(), not run.is_list(), is_vacant(was, run.first(), run.end())
@@ -28,7 +30,7 @@ pub fn insert(
     and leaf.is_part(run, old run, (old run).first(), run.end())
   claim holds(arena, result, with_run(was, run), area)
     and not result.is_empty()
-    and arena.keeps_outside(old arena, area)
+    and (is_root or arena.keeps_outside(old arena, area))
   claim terminates
   decreases max(tree.area().size(), 0)
 
@@ -41,6 +43,10 @@ pub fn insert(
   slot = tree.slot_for(run.start()) else {
     run = solid.within_slot(run, run.first_number(), highest_difference(tree.start(), run.start()))
     return trees.insert_beside(edit arena, tree, run, was, proof_only(with_run(was, run)), area)
+  }
+
+  if node.child(arena, tree, slot).is_empty() and solid.is_too_long_for(run, tree) {
+    return narrow_for(edit arena, tree, edit run, is_root, was, area)
   }
 
   run = solid.within_slot(run, run.first_number(), tree.shift())
@@ -63,12 +69,48 @@ pub fn insert(
   spec now = with_run(was, run)
   proof subtree.spares_its_parent(old arena, edited, tree, slot)
 
-  // Only a range's ends count as changes, except in a node that's waiting to narrow for it.
+  // Only a range's ends count as changes.
   is_an_end = run.first_number() == first or run.end_number() == end
-  is_a_change = is_an_end or rebuild.is_too_fine(node.header(arena, tree))
-  trees.record_change(edit arena, tree, slot, below, proof_only(now), Int(is_a_change))
+  trees.record_change(edit arena, tree, slot, below, proof_only(now), Int(is_an_end))
   proof subtree.keeps_the_rest(old arena, edited, arena, tree, was, now, slot)
   tree
+}
+
+// Rebuilds a node with a run among its pieces, so that its slots suit the run. The run has to start
+// in an empty slot, and is shortened if it ends inside a node that's left whole.
+fn narrow_for(
+  edit arena: Arena,
+  tree: Entry,
+  edit run: Entry,
+  is_root: Bool,
+  was: ProofOnly<Model>,
+  area: ProofOnly<Area>,
+) -> Entry {
+  proved require holds(arena, tree, was, area), area.is_aligned(), area.contains(run.area())
+  proved require run.is_valid_leaf(), not run.is_list(), is_vacant(was, run.first(), run.end())
+  claim (old run).first() < run.end() <= (old run).end()
+    and leaf.is_part(run, old run, (old run).first(), run.end())
+  claim holds(arena, result, with_run(was, run), area)
+    and not result.is_empty()
+    and (is_root or arena.keeps_outside(old arena, area))
+
+  scope = rebuild.scope_of(arena, tree)
+  var pieces = List<Entry>()
+  rebuild.dismantle(edit arena, tree, scope, edit pieces, was, area, proof_only(area.first))
+  at = pieces.find_where(piece => piece.end_number() > run.first_number()) else pieces.size
+  if pieces.get(at) is some(next) {
+    if next.start() <= run.start() { panic("no piece comes from an empty slot") }
+    run = leaf.part(run, run.first_number(), min(run.end_number(), next.first_number()))
+  }
+
+  spec now = with_run(was, run)
+  proof subtree.joins_the_row(arena, pieces, at, run, was, now, area)
+  pieces.insert(at, run)
+  solid.join(edit pieces, proof_only(arena), proof_only(now), area)
+
+  // If no node is left anywhere, their free blocks can go, as in a repack.
+  if is_root and not pieces.any(piece => piece.is_node()) { arena.nodes = Pool.new() }
+  rebuild.build(edit arena, pieces, proof_only(now), area, scope.credit)
 }
 
 fn insert_at_leaf(

@@ -26,6 +26,12 @@ pub const enough_slots = 16
 // built isn't close to that.
 pub const too_many_slots = 4 * enough_slots
 
+// Whether a run that starts in a node would make it narrow, once it had been cut to fit.
+pub fn is_too_long_for(run: Entry, parent: Entry) -> Bool {
+  inside = min(run.end_number(), parent.end_number()) - run.first_number()
+  inside >> (parent.shift() - offset_bits) >= 2 * too_many_slots
+}
+
 // Whether an entry is a solid run that has all the pages of its slot.
 pub fn fills_its_slot(below: Entry, parent: Entry) -> Bool {
   below.is_solid() and below.span() == 1 << (parent.shift() - offset_bits)

@@ -272,7 +272,7 @@ pub proof fn stay_trees(before: Arena, after: Arena, trees: [Entry], model: Mode
   }
 }
 
-// A new run can go in a row of leaves, before the first that starts after it.
+// A new run can go in a row of leaves or whole nodes, between two that it doesn't overlap.
 pub proof fn joins_the_row(
   arena: Arena,
   leaves: [Entry],
@@ -284,19 +284,11 @@ pub proof fn joins_the_row(
 ) {
   require leaf.covers(leaves, was, area), are_trees(arena, leaves, was), 0 <= at <= leaves.size
   require leaf.is_new_run(run, was, now), area.contains(run.area())
-  require every other in leaves {
-    not other.is_node() and (other.end() <= run.first() or run.end() <= other.first())
-  }
-
-  require at == 0 or leaves[at - 1].first() <= run.first(),
-    at == leaves.size or leaves[at].first() > run.first()
+  require at == 0 or leaves[at - 1].end() <= run.first(),
+    at == leaves.size or run.end() <= leaves[at].first()
 
   spec longer = leaves[..at] + [run] + leaves[at..]
   claim leaf.covers(longer, now, area) and are_trees(arena, longer, now)
-
-  prove every other in 0..leaves.size { is_tree(arena.nodes, arena.lists, leaves[other], now) } by {
-    leaf.still_maps(arena.lists, arena.lists, leaves[other], was, now)
-  }
 
   prove every other in 0..at { leaves[other].end() <= run.first() } by {
     leaf.is_in_order(leaves, was, other, at - 1)
@@ -304,6 +296,10 @@ pub proof fn joins_the_row(
 
   prove every other in at..leaves.size { run.end() <= leaves[other].first() } by {
     leaf.is_in_order(leaves, was, at, other)
+  }
+
+  prove every other in 0..leaves.size { is_tree(arena.nodes, arena.lists, leaves[other], now) } by {
+    still_holds(arena, arena, leaves[other], was, now, leaves[other].area())
   }
 }
 
