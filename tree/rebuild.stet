@@ -374,7 +374,7 @@ pub fn build(
   // If a cooling node stopped this one from widening, it tries again at growing intervals, until
   // its credit covers that cooldown.
   delay = if width < widest { 1 + credit / 8 } else { 0 }
-  count = if has_solid_runs { solid.uncut_count(pieces) } else { pieces.size }
+  count = if has_solid_runs { solid.work_of(pieces) } else { pieces.size }
   cooldown = count / pieces_per_change + delay
   own_credit = if has_nodes { credit } else { 0 }
   tree = node.create(edit arena, pieces[0].start(), shift, width, cooldown, own_credit)
