@@ -10,7 +10,7 @@ None.
 4. The arena never takes more than 128 bytes for each page that's mapped now, however many were mapped before. Its free blocks count too.
 5. Walks stay short: nodes widen where my pages are dense, and no walk visits a node that has nothing to choose between.
 6. A call that's refused changes nothing.
-7. No pattern of maps, unmaps and moves, of pages or of ranges, makes the table spend its time resizing, on average.
+7. No pattern of maps, unmaps and moves, of pages or of ranges, makes the table spend its time resizing, on average, whether or not it holds large ranges.
 8. A range map or unmap changes exactly the pages that the same single calls would. A page is the same whichever call mapped it, and the page count counts each one.
 9. A range's list tells exactly what translates in it, as extents, lowest first, each as long as it can be within the range. Unmapping the range returns the same list.
 10. A gap never holds a mapped page, and is the lowest that lies wholly inside its range. A gap of 0 pages is at the range's first address.
@@ -23,7 +23,8 @@ None.
 - The guard rule is about an address's own walk: it faults if it differs from any guard that it meets. A mapped page never faults.
 - One entry may map several pages. A leaf covers adjacent pages, and its guard is the bits that they share. A list of frames counts as a node for the rule on widening. A run has no slots, so that rule doesn't apply to it.
 - A short walk has no number beyond README.md's bounds. The rule on widening allows no small one: of the 27 pages numbered 0, 1, 4, 16 and so on, one is always 26 nodes deep. Nodes that are waiting to be rebuilt can add a few steps to any table, and only maps and unmaps end that wait.
-- One call may pause to resize, for about 0.1 s for each million pages, and hostile placement may make calls some 20 times slower than those on scattered pages.
+- One call may pause to resize, for about 0.1 s for each million pages, and hostile placement may make calls some 20 times slower than those on scattered pages, however many holes or ranges there are.
+- Holes and ranges may each take some tens of microseconds once there are tens of thousands of them.
 - It's enough that tests, and not proofs, show that changes never panic.
 - A large range has over 64 pages. A shorter one is mapped page by page, and costs what that does.
 - A large range counts as small if it takes up to about 2 KB more for each hole or replaced page, before or after a move.

@@ -835,6 +835,44 @@ test "a large range that comes and goes can't keep the crowds beside it resizing
   expect resizes <= 4
 }
 
+test "far objects neither rebuild a guarded range nor wait for it" {
+  var pages = one_range(tib_start, tib_pages), rng = random.new(1)
+  for _ in 0..1000 {
+    _ = pages.unmap(tib_start + address_of(rng.below(Int(tib_pages))))
+  }
+
+  // The range crosses a round address, so most of it is in a node beneath the root.
+  range_node = node.child(pages.arena, pages.root, 1)
+  expect range_node.is_node()
+  objects = List.filled_by(1000, _ => address_of(rng.between(1 << 40, (1 << 52) - 1)))
+  for few in objects.chunks(4) {
+    for _ in 0..4 {
+      for page in few { pages.toggle(page) }
+    }
+  }
+
+  expect node.child(pages.arena, pages.root, 1) == range_node
+  for page in objects { pages.map(page, 0) }
+  expect objects.sum(page => pages.walk_length(page)) < 2 * objects.size
+  expect audit.check(pages.arena, pages.root).pages == pages.page_count
+}
+
+test "far pages can't make a node over guarded ranges lose its cooldown" {
+  var pages = PageTable.new()
+  for start in [u64(1 << 40), 1 << 44] {
+    pages.map_range(start, 1 << 20, 0)
+    for n in 1..20 { _ = pages.unmap(start + address_of(n * 50_001)) }
+  }
+
+  pages.root = rebuild.repack(edit pages.arena, pages.root, pages.page_count, pages.model)
+  cooldown = node.cooldown(pages.arena, pages.root)
+  for _ in 0..2 * cooldown {
+    for page in [u64(1 << 58), 1 << 59, 5 << 57] { pages.toggle(page) }
+  }
+
+  expect node.cooldown(pages.arena, pages.root) == cooldown > 50
+}
+
 test "the arena shrinks as pages leave from beside a large range" {
   var pages = one_range(tib_start, tib_pages), rng = random.new(1)
   crowd = Set.of(List.filled_by(20_000, _ => tib_start - u64(rng.between(1, 1 << 22)) * 4096))

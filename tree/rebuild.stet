@@ -2,7 +2,8 @@
 // change by many bits in one pass, and counts exactly how full the new one will be.
 //
 // A node that was made above a large, cooling one can be resized without waiting for it, by leaving
-// it whole. It's then one *piece* of the new subtree, just as each leaf is.
+// it whole. It's then one *piece* of the new subtree, just as each leaf is. A large range's
+// nodes are left whole in the same way, if they lie well beneath the one that's resized.
 import ./arena { Arena }
 import ./entry { Entry, Width, empty_entry, highest_difference, max_width, offset_bits }
 import ./frames
@@ -86,20 +87,44 @@ pub type Scope {
   root: Entry = empty_entry,
   // That node's credit. Without one, it has waited for all that's beneath it.
   pub readonly credit: Int = 0,
+  // Whether a large range's nodes stay whole unless they're in the way. They're slow to rebuild,
+  // and would come back much as they are.
+  spares_ranges: Bool = false,
 }
 
 const everything = Scope {}
 
-// A node that's rebuilt early hasn't waited for what's beneath it, so it needs a credit too.
 pub fn scope_of(arena: Arena, root: Entry) -> Scope {
-  Scope { root, credit: max(node.credit(arena, root), Int(node.cooldown(arena, root) > 0)) }
+  Scope {
+    root,
+    // A node that's rebuilt early hasn't waited for what's beneath it, so it needs a credit too.
+    credit: max(node.credit(arena, root), Int(node.cooldown(arena, root) > 0)),
+    // One that's a fair share of the table can afford it all, which lets a repack drop the pool.
+    spares_ranges: 8 * root.slot_count() < arena.nodes.cells_in_use(),
+  }
 }
 
 // A credit may cut short a cooldown of its own size, plus the slots that the rebuild visits anyway.
 fn Scope.has(self, arena: Arena, tree: Entry) -> Bool {
   claim if self == everything { result }
 
-  tree == @root or @credit == 0 or node.cooldown(arena, tree) <= @credit + @root.slot_count()
+  if tree == @root { return true }
+  if @spares_ranges and tree.top() < @root.shift() and is_of_a_range(arena, tree) { return false }
+  @credit == 0 or node.cooldown(arena, tree) <= @credit + @root.slot_count()
+}
+
+// Once one of a range's nodes is taken apart, so are those beneath it, so that its runs can join.
+fn Scope.beneath(self, arena: Arena, tree: Entry) -> Scope {
+  claim if self == everything { result == everything }
+
+  Scope { ..self, spares_ranges: @spares_ranges and not is_of_a_range(arena, tree) }
+}
+
+// A node that's still waiting for solid runs counts too. If it were built again without them, it
+// would lose its cooldown, and could soon take them apart once more.
+fn is_of_a_range(arena: Arena, tree: Entry) -> Bool {
+  counts = node.header(arena, tree)
+  counts.solid_slots > 0 or (counts.waits_for_runs and counts.cooldown > 0)
 }
 
 // Rebuilds a subtree if it's due.
@@ -141,7 +166,10 @@ pub fn repack(
   }
 
   var pieces = List<Entry>()
-  if scope.credit == 0 { pieces.reserve_exact(arena.nodes.cells_in_use()) }
+  if scope.credit == 0 and not scope.spares_ranges {
+    pieces.reserve_exact(arena.nodes.cells_in_use())
+  }
+
   dismantle(edit arena, root, scope, edit pieces, model, proof_only(everywhere()), proof_only(0))
   solid.join(edit pieces, proof_only(arena), model, proof_only(everywhere()))
   if pieces.any(piece => piece.is_node()) {
@@ -274,6 +302,7 @@ pub fn dismantle(
   decreases max(tree.area().size(), 0)
 
   if tree.is_node() and scope.has(arena, tree) {
+    inner = scope.beneath(arena, tree)
     proof leaf.are_within(pieces, model, Area { first: from, end: area.first })
     for slot in 0..tree.slot_count() {
       invariant (old pieces).is_prefix_of(pieces) and every at in (old pieces).size..pieces.size {
@@ -296,7 +325,7 @@ pub fn dismantle(
       dismantle(
         edit arena,
         child,
-        scope,
+        inner,
         edit pieces,
         model,
         proof_only(tree.slot_area(slot)),
@@ -376,12 +405,19 @@ pub fn build(
   delay = if width < widest { 1 + credit / 8 } else { 0 }
   count = if has_solid_runs { solid.work_of(pieces) } else { pieces.size }
   cooldown = count / pieces_per_change + delay
-  own_credit = if has_nodes { credit } else { 0 }
-  tree = node.create(edit arena, pieces[0].start(), shift, width, cooldown, own_credit)
+  own_credit = if has_nodes { credit_to_keep(arena, pieces, credit) } else { 0 }
+  tree =
+    node.create(edit arena, pieces[0].start(), shift, width, cooldown, own_credit, has_solid_runs)
   proof subtree.stay_trees(old arena, arena, pieces, model)
   build_children(edit arena, tree, pieces, credit, model)
   proof subtree.is_its_children(arena, tree, model)
   tree
+}
+
+// A node above whole ones hasn't waited for them, so it needs a credit. That starts again unless
+// it's still being saved for one of them, or a spared range would let it grow for ever.
+fn credit_to_keep(arena: Arena, pieces: [Entry], credit: Int) -> Int {
+  if pieces.any(piece => node.cooldown(arena, piece) > credit) { max(credit, 1) } else { 1 }
 }
 
 // Returns the lowest bit that an index can use without dividing a node that's among these pieces,

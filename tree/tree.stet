@@ -5,7 +5,7 @@ import ./entry { Bit, Entry, empty_entry, highest_difference, max_width, number_
 import ./frames
 import ./leaf { is_page }
 import ./model as models { Area, Model, around, everywhere }
-import ./node { child_of, is_live, occupancy }
+import ./node { Header, child_of, is_live, occupancy }
 import ./pool { Pool }
 import ./rebuild
 import ./subtree { has_children, holds, is_tree }
@@ -462,9 +462,16 @@ fn widen_upward(edit arena: Arena, tree: Entry, model: ProofOnly<Model>) -> Entr
     and result.width() == tree.width() + 1
     and occupancy(arena.nodes, result) == occupancy(old arena.nodes, tree)
 
-  cooldown = node.cooldown(arena, tree)
-  credit = node.credit(arena, tree)
-  wider = node.create(edit arena, tree.start(), tree.shift(), tree.width() + 1, cooldown, credit)
+  Header { cooldown, credit, waits_for_runs, .. } = node.header(arena, tree)
+  wider = node.create(
+    edit arena,
+    tree.start(),
+    tree.shift(),
+    tree.width() + 1,
+    cooldown,
+    credit,
+    waits_for_runs,
+  )
   spec offset = node.slot_of(wider, tree.start())
   spec made = arena
   proof {
