@@ -123,6 +123,7 @@ fn Scope.beneath(self, arena: Arena, tree: Entry) -> Scope {
 // A node that's still waiting for solid runs counts too. If it were built again without them, it
 // would lose its cooldown, and could soon take them apart once more.
 fn is_of_a_range(arena: Arena, tree: Entry) -> Bool {
+  if not tree.has_header() { return false }  // It's too small to be worth sparing.
   counts = node.header(arena, tree)
   counts.solid_slots > 0 or (counts.waits_for_runs and counts.cooldown > 0)
 }
