@@ -1,7 +1,7 @@
 # Notes
 
 ## Open questions about the spec
-None.
+- **May a move of very few extents take over twice as long as by hand?** It has to search its whole new place for a page in the way, which a move by hand doesn't. If that's a hole of a million pages in a heap, the search takes a few microseconds. The search stays, since a guard page must never be lost.
 
 ## Rules that must always hold
 1. A mapped page translates to the frame that I gave it, until I unmap it, whatever happens to other pages.

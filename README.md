@@ -53,7 +53,8 @@ The demo shows a table growing and shrinking: `stet build demo/main.stet -o tmp/
 - **Leaves** (tree/leaf.stet) each cover a stretch of adjacent pages, which needn't start at a round address. If the frames are adjacent too, the leaf is a *run*, and its entry is all that it takes. Otherwise it's a *list* (tree/frames.stet), with a slot of 8 bytes for each page, or 4 if its frames are below 16 TiB. Most maps and unmaps change just one leaf, and no node.
 - **A node or a list widens** when the wider one would be at least half full, and **narrows** when it's down to a quarter. A node with a single child is replaced by that child.
 - **Resizing** (tree/rebuild.stet) builds a subtree again from its leaves. A node that was built over n leaves then waits for n / 8 changes to reach it. A node that's made above it meanwhile can be resized at once, but leaves it whole until it has seen as many changes itself. Likewise, each map and unmap pays for merging four pages into a leaf. So a few well-placed pages can't keep a large table rebuilding.
-- **A range of over 64 pages** (tree/ranges.stet) is stored as *solid* runs (tree/solid.stet), which are never copied into a list or split into pages. They're cut where slots meet, and joined again when the cuts aren't needed. A node stops widening once they fill 16 of its slots. A shorter range is mapped page by page.
+- **A range of over 64 pages** (tree/ranges.stet) is stored as *solid* runs (tree/solid.stet), which are never copied into a list or split into pages. They're cut where slots meet, and joined again when the cuts aren't needed. A node stops widening once they fill 16 of its slots, and narrows without waiting for one that would fill 128. A shorter range is mapped page by page.
+- **Resizing around large ranges.** A hole takes up to about 100 cuts, which a rebuild has to make again. So a node waits one more change for every 32 cuts beneath it, and a call that makes cuts counts as several changes. A small node that's resized well above a range leaves the range's nodes whole.
 - **A move** searches its new place for a page that's in the way. It then lists its range, unmaps it and maps each extent again, just as a caller would by hand.
 - **Lists of extents and gaps** (tree/extents.stet, tree/search.stet) come from one search, for the first mapped page in a range. It passes over empty slots 512 or more at a time (tree/census.stet).
 - **The arena** (tree/arena.stet, tree/pool.stet) reuses free blocks, and the table is repacked whenever it would pass its bound, or is mostly free.
@@ -85,19 +86,25 @@ These are nanoseconds a call with a million pages, which are translated and unma
 - Pages that are placed to defeat widening can force a walk of 26 nodes, or more while nodes are waiting to be rebuilt. Each node or list uses at least one address bit, so no walk passes 52.
 - The bound is on the arena. The host's memory for it has spare room and 8 bytes for each 512 cells, and a rebuild briefly keeps 16 bytes for each leaf, and for each page of a leaf that it splits.
 
-These are for ranges, and test/ranges.stet runs them all.
+These are for ranges, and test/ranges.stet and test/cycles.stet run them all.
 
 | Work | Time | Arena |
 |-|-:|-:|
 | Map 1 TiB, cut 1,000 guard pages out of it, and unmap it. No walk is over 6 | 20 ms | 1.5 MB |
 | Unmap 1 TiB and map it again, among 200,000 objects | 40 µs | 6.3 MB |
 | Move 2 TiB up by a page | 0.3 ms | 10 KB |
-| Move 1 TiB that has 1,000 guard pages. No walk is over 6 | 50 ms | 1.4 MB |
+| Move 1 TiB that has 1,000 guard pages. No walk is over 7 | 50 ms | 1.4 MB |
 | Find a gap of 16 pages among those objects | 0.1 µs | |
 | Search and unmap a hole of a million pages in a list | 10 µs | |
+| List a range of 500,000 pages that's next to a dense heap | 3 µs | |
+| Map or unmap a page that's far from 1 TiB with 100 guard pages | 0.2 µs | 0.2 MB |
 
-- A hole in a large range takes up to about 2 KB and 15 µs, and so does a neighbor that touches it with other frames. A range with a hole every few pages takes about 20 bytes a page.
-- A move takes about as long as unmapping the range and mapping each extent by hand. For a large range with a hole every 9 to 64 pages, it takes from a fifth of that time to about one and a half times. The arena may grow, most of all for such a range: 16 GiB with a hole every 64 pages went from 2 MB to between 6 and 26 MB, where a move by hand left 29 to 67 MB.
+- A large range takes up to about 2 KB more for each hole or replaced page, before or after a move, and for a neighbor that touches it with other frames. A range with a hole every few pages takes about 20 bytes a page.
+- A hole takes about 15 µs. Holes and ranges may each take some tens of microseconds once there are tens of thousands of them, and so may ranges that are mapped side by side in rising order, as a move's extents are.
+- Single pages that come and go can be placed to resize the nodes that hold large ranges. The slowest cycles that a random search found took about 6 µs a call.
+- A move takes about as long as unmapping the range and mapping each extent by hand, and leaves the same arena. Its only other work is one search of the new place, which can take a few microseconds if that's a large hole in a heap.
+- Extents of 64 pages or fewer move page by page, so the arena grows most for a range with a hole every 60 pages or so. The most that was measured was 2.1 KB for each hole, or 2.6 KB with frames above 16 TiB.
+- Mapping a large range next to a heap may rebuild the heap's node, at 0.1 s for each million pages, and add a step to its walks. That happens again only for a range that's several times as long, or once the node has widened again. One of over 8 GiB may rebuild it several times.
 - Range calls take time for each page of a list that they go through, and a large range that's mapped into a list's hole splits that list.
 
 ## What's proved, checked and tested
@@ -129,7 +136,8 @@ These rest on the claim on `PageTable`, which every edit has to keep: each entry
 **Only tested:**
 - `map` and `unmap` don't panic. The table is compared with a plain Map through generated maps and unmaps, with every kind of frame, and at every address that's one bit from a mapped page. test/sandbox.stet compares a checksum of the whole load's answers with the one from the earlier table.
 - The range calls don't panic. They're compared with the same Map, and with a list of extents for ranges of up to 1 TiB.
-- Large ranges stay small and quick, with short walks. test/ranges.stet tries them with guard pages, among 200,000 objects that are near or far, and inside a heap that was mapped page by page. It also moves them, and times a move against one by hand.
+- Large ranges stay small and quick, with short walks. test/ranges.stet tries them with guard pages, among 200,000 objects that are near or far, and inside a heap that was mapped page by page. It also moves them, and times moves against those by hand. Drawn moves must leave just the arena that one by hand would, and a drawn range beside a drawn heap must take at most 400 runs.
+- Pages that come and go stay quick beside large ranges. test/cycles.stet draws 300 tables of ranges and holes, and allows 16 µs a call.
 - Nodes and lists do widen, nodes do narrow, and walks are short. test/large.stet tries a million pages in each layout. test/mixed.stet maps a 1 GiB heap before and after 200,000 objects, and then churns both. At the end of each stage, no walk is over 3 in the heap, or over 6 to an object. test/crowds.stet adds objects around 60 large crowds of others. In each, the mean walk is within 3 steps of what a random order gives.
 - Large rebuilds stay rare, no block leaks, and a repacked table takes under 80 bytes a page.
 - A node's count of its unguarded children is right. Its counts of solid runs are never too high. Those are only hints of when to resize.

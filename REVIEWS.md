@@ -16,7 +16,7 @@ I read the code, its claims and its guards, and imported the package into anothe
 ## 2027-01-08
 I read the code and its claims, above all for ranges and moves. I ran over 21,000 random tables that mixed single pages, large ranges, guard pages and moves, timed short cycles of calls on each, and compared some of the larger moves with moves by hand. A million small moves at both ends of the address space each gave the right count or refusal. I also moved 1 TiB with up to a million guard pages, and shuffled and compacted 50,000 packed regions, with no sampled walk over 9. Nothing panicked or gave a wrong answer. Both bugs are about time, which I measured after `stet build`.
 
-**Bugs,** neither fixed yet:
+**Bugs,** both now fixed:
 1. **A few single pages that come and go are hundreds of times slower if the table also holds large ranges, however far away.**
    - Input: `map_range(0x7f12_3456_7000, 1 << 28, 0)`, and unmap its page number `i * 2_500_000`, counted from its start, for i from 1 to 100. Then, 50,000 times, map the addresses `1 << 58`, `1 << 59` and `5 << 57` to frame 0, and unmap them in that order.
    - Right: well under a second, or a few at worst. With 100 single pages at the holes' addresses and no range, the same calls take 0.24 s. NOTES.md says that no pattern of calls makes the table spend its time resizing (rule 7), and that hostile placement may cost some 20 times, which README.md puts at 7 µs a call.
@@ -27,14 +27,14 @@ I read the code and its claims, above all for ranges and moves. I ran over 21,00
    - Right: about 10 µs, which is what unmapping the range and mapping its two extents takes. That leaves the arena at 17 MB. The ticket, NOTES.md and README.md all say that a move takes about as long as by hand.
    - Seen: 0.55 s, and an arena of 82 MB, which stays when the range moves out again. With a heap of 2^20 pages it's about 0.1 s, and 4 MB becomes 21. A range of 128 pages with a guard in the middle is much the same. Only the first move into the hole is slow.
 
-**For the owner to decide:**
+**For the owner to decide** (both since answered, in NOTES.md and README.md):
 - **Should a move be refused if a mapped page lies under one of its holes?** NOTES.md lets that page stay. Map 3 pages at 0x10000, unmap the middle one as a guard, and map another object at 0x21000. Moving the 3 pages to 0x20000 succeeds, and the guard's place no longer faults. Moving them back returns 3, and takes the other object to 0x11000.
 - **How much may a move grow a large range that has evenly spaced guard pages?** Rule 12 says that it stays small, and README.md says that the arena may grow. 64 GiB at 0x100_0000_0000 with a guard every 256 pages goes from 2 MB to 45 MB when it moves up one page, though building it there takes 39 MB too. 16 GiB with a guard every 64 pages stays at 2 MB if it moves alone to another round address, but with 600,000 single pages in the same move, the table goes from 11 MB to 42 MB.
 
 ## 2027-01-08, second review
 The code is the same as in the last review, so I looked elsewhere. I called the package from another project, and went through its unproved guards. I timed lists and gaps after different histories, grew regions up and down past 16 GiB, and filled guard pages again with their own frames or with others. I ran 2,530 random tables with regions of up to 4 million pages, at both ends of the address space and with frames on both sides of 16 TiB, each with timed cycles of calls. I also raced 704 moves against moves by hand, and compared the walks in 516 tables of mixed ranges with those that a random order gives. No mean walk was over about 2 steps longer, and the longest was 11. Nothing panicked or gave a wrong answer. Both bugs are about time, which I measured after `stet build`.
 
-**Bugs,** neither fixed yet:
+**Bugs,** both now fixed:
 1. **Listing a large range, or finding a gap past it, takes time for each of its pages if it was mapped next to a dense heap.**
    - Input: map 4,200,000 adjacent pages singly from 0x100_0000_0000, lowest first, page i to frame `i * 4096`. Then `map_range(0x104_0164_0000, 500_000, 0x100_0000_0000)`, which starts where the heap ends. Call `find_gap(0x104_0164_0000, 1 << 28, 16)` 10,000 times, and then `list_range(0x104_0164_0000, 500_000)` as often.
    - Right: well under a second. Rule 11 in NOTES.md says that no range call spends time on each page of a large range that one call mapped, and these calls resize nothing. Each 10,000 take under 1 ms without the heap, and 22 ms if the range follows a heap of 4,100,000 pages.
@@ -46,5 +46,5 @@ The code is the same as in the last review, so I looked elsewhere. I called the 
    - Seen: 10 to 11 s, and the same if each move is by 1 TiB. Unlike in the last review's second bug, the table holds nothing else, and every move is slow. One move of 2^19 pages, with every 17th or 33rd replaced, took 9 or 10 times as long as by hand. If the pages are chosen at random, it's only 1.3 times.
    - Plain holes show it less. With every ninth page of 2^19 unmapped from that address, a move up by a page takes about three times as long as by hand, where README.md says up to about one and a half.
 
-**For the owner to decide:**
+**For the owner to decide** (since answered, in NOTES.md and README.md):
 - **May holes cost more once there are very many?** README.md gives up to about 15 µs each. Cutting 100,000 scattered guard pages out of 1 TiB averaged 42 µs. Mapping 30,000 ranges of 4 GiB, a page apart, averaged 48 µs, against 15 µs for 8,000.
