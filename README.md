@@ -86,7 +86,7 @@ These are nanoseconds a call with a million pages, which are translated and unma
 - Pages that are placed to defeat widening can force a walk of 26 nodes, or more while nodes are waiting to be rebuilt. Each node or list uses at least one address bit, so no walk passes 52.
 - The bound is on the arena. The host's memory for it has spare room and 8 bytes for each 512 cells, and a rebuild briefly keeps 16 bytes for each leaf, and for each page of a leaf that it splits.
 
-These are for ranges, and test/ranges.stet and test/cycles.stet run them all.
+These are for ranges, and test/ranges.stet and test/cycles.sh run them all.
 
 | Work | Time | Arena |
 |-|-:|-:|
@@ -137,7 +137,7 @@ These rest on the claim on `PageTable`, which every edit has to keep: each entry
 - `map` and `unmap` don't panic. The table is compared with a plain Map through generated maps and unmaps, with every kind of frame, and at every address that's one bit from a mapped page. test/sandbox.stet compares a checksum of the whole load's answers with the one from the earlier table.
 - The range calls don't panic. They're compared with the same Map, and with a list of extents for ranges of up to 1 TiB.
 - Large ranges stay small and quick, with short walks. test/ranges.stet tries them with guard pages, among 200,000 objects that are near or far, and inside a heap that was mapped page by page. It also moves them, and times moves against those by hand. Drawn moves must leave just the arena that one by hand would, and a drawn range beside a drawn heap must take at most 400 runs.
-- Pages that come and go stay quick beside large ranges. test/cycles.stet draws 300 tables of ranges and holes, and allows 16 µs a call.
+- Pages that come and go stay quick beside large ranges. test/cycles.sh draws 300 tables of ranges and holes, and allows 16 µs a call.
 - Nodes and lists do widen, nodes do narrow, and walks are short. test/large.stet tries a million pages in each layout. test/mixed.stet maps a 1 GiB heap before and after 200,000 objects, and then churns both. At the end of each stage, no walk is over 3 in the heap, or over 6 to an object. test/crowds.stet adds objects around 60 large crowds of others. In each, the mean walk is within 3 steps of what a random order gives.
 - Large rebuilds stay rare, no block leaks, and a repacked table takes under 80 bytes a page.
 - A node's count of its unguarded children is right. Its counts of solid runs are never too high. Those are only hints of when to resize.
