@@ -151,7 +151,8 @@ pub fn resize(
 // first. Lists are slow to move, so they only get a new pool if a third of theirs is free, or if it
 // has more than the 48 bytes a page that the nodes leave for it.
 //
-// If the scope leaves some node whole, the pools have to stay, and the tree is only resized.
+// If the scope leaves some node whole, the nodes' pool has to stay. The lists then only move if
+// that frees enough to pay for going through every node.
 pub fn repack(
   edit arena: Arena,
   root: Entry,
@@ -173,18 +174,19 @@ pub fn repack(
 
   dismantle(edit arena, root, scope, edit pieces, model, proof_only(everywhere()), proof_only(0))
   solid.join(edit pieces, proof_only(arena), model, proof_only(everywhere()))
-  if pieces.any(piece => piece.is_node()) {
-    return build(edit arena, pieces, model, proof_only(everywhere()), scope.credit)
+  has_nodes = pieces.any(piece => piece.is_node())
+  if not has_nodes {
+    arena.nodes = Pool.new()
+    arena.nodes = Pool.with_room(4 * pieces.size)
   }
 
-  arena.nodes = Pool.new()
-  arena.nodes = Pool.with_room(4 * pieces.size)
   tree = if pieces.is_empty() {
     empty_entry
   } else {
-    build(edit arena, pieces, model, proof_only(everywhere()))
+    build(edit arena, pieces, model, proof_only(everywhere()), scope.credit)
   }
 
+  if has_nodes and arena.lists.free_bytes() < arena.nodes.bytes() { return tree }
   if not arena.lists.is_wasteful() and arena.lists.bytes() <= 48 * page_count { return tree }
 
   room = 4 * arena.lists.cells_in_use()
