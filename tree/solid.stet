@@ -33,9 +33,6 @@ const cuts_per_bit = 6
 // as another piece would, and when a call first makes them, they count as one more change.
 pub const cuts_per_piece = 4
 
-// Runs that just follow each other in one node are quicker to rebuild.
-const runs_per_piece = 8
-
 // Whether a run that starts in a node would make it narrow, once it had been cut to fit.
 pub fn is_too_long_for(run: Entry, parent: Entry) -> Bool {
   inside = min(run.end_number(), parent.end_number()) - run.first_number()
@@ -151,7 +148,7 @@ pub fn work_of(pieces: [Entry]) -> Int {
     }
   }
 
-  pieces.size - runs + runs / runs_per_piece + cuts / cuts_per_piece
+  pieces.size - runs + (runs + cuts) / cuts_per_piece
 }
 
 // Returns about how many cuts it takes to give two neighbors slots of their own.
