@@ -28,7 +28,7 @@ fn main() {
 
 | Call | What it does |
 |-|-|
-| `map(page, frame)` | Maps a page to a frame, each given by its first address. Fails with `:misaligned` or `:already_mapped`. |
+| `map(page, frame)` | Maps a page to a frame, each given by its first address. Fails with `:misaligned`, naming the page if both are, or `:already_mapped`. |
 | `unmap(page)` | Returns the page's frame, or none if it wasn't mapped. Fails with `:misaligned`. |
 | `map_range(start, count, frame)` | Maps a range to adjacent frames, given the first. It maps every page or none, and at most 2^28 (`max_map_count`). |
 | `list_range(start, count)` | Returns the range's mapped pages as extents, lowest first, each as long as it can be within the range. |
@@ -43,6 +43,10 @@ A *range* is a first address and a count of pages, from 0 up, so 2^52 pages at 0
 1. `:misaligned`, naming the range's first address, or else the frame or the new address.
 2. `:too_long`, naming the range's first address, if its pages or frames would pass the top of the address space, at either place for a move, or a map has over 2^28 pages.
 3. `:already_mapped`, for a map, naming the range's lowest mapped page. For a move, it names the lowest mapped page in the new place that's outside the old range, even if that's under a hole, or the range has nothing mapped.
+
+These refusals apply even with a count of 0, though a range of 0 pages never has anything in its way. A range may end exactly at the top of the address space, and nothing wraps around, so an extent ends at the last frame. A gap of 0 pages is at the range's first address, and there's just no gap that's longer than its range.
+
+Both virtual and physical addresses have 64 bits. Mapping a page that's already mapped is refused even for the same frame, so unmap it first to give it another. Several pages may share a frame. The table keeps no permissions, and doesn't track which frames are in use. The arena grows as it's needed, so a map is never refused for lack of room.
 
 Tables can't be compared with `==`, since two with the same mappings may be laid out differently. Compare their lists instead.
 
