@@ -130,7 +130,7 @@ These rest on the claim on `PageTable`, which every edit has to keep: each entry
 **Where the proofs stop:**
 - They're about calls that return. Only `translate` is proved never to panic, and the arena can outgrow the host's memory.
 - The bound is on what `arena_bytes` returns. That this counts every node and list is only tested.
-- The half-full rule is claimed of the three functions that choose a width: `rebuild.build`, `tree.insert_beside` and `leaf.merge`. Another that's added will need the same claim.
+- The half-full rule is claimed of the three functions that choose a width: `build.build`, `tree.insert_beside` and `leaf.merge`. Another that's added will need the same claim.
 - They don't limit time, or ask for any widening. A table that rebuilt itself on every call would pass them, and so would one whose nodes all had two slots.
 - They don't keep a large range small, before or after a move. The bound would let a range of 1 TiB take 32 GiB.
 - They don't say which `Refusal` a call gives, which address it names, or that `walk_length` counts the steps that `translate` takes.

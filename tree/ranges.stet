@@ -1,5 +1,6 @@
 // Edits a tree by whole ranges of pages, which are numbered from `first` up to `end`.
 import ./arena { Arena }
+import ./build { build }
 import ./entry { Entry, address_of, empty_entry, highest_difference }
 import ./frames
 import ./leaf
@@ -114,7 +115,7 @@ fn narrow_for(
 
   // If no node is left anywhere, their free blocks can go, as in a repack.
   if is_root and not pieces.any(piece => piece.is_node()) { arena.nodes = Pool.new() }
-  rebuild.build(edit arena, pieces, proof_only(now), area, scope.credit)
+  build(edit arena, pieces, proof_only(now), area, scope.credit)
 }
 
 fn insert_at_leaf(
@@ -143,7 +144,7 @@ fn insert_at_leaf(
   at = pieces.find_where(piece => piece.start() > run.start()) else pieces.size
   proof subtree.joins_the_row(arena, pieces, at, run, was, now, area)
   pieces.insert(at, run)
-  rebuild.build(edit arena, pieces, now, area)
+  build(edit arena, pieces, now, area)
 }
 
 // How many changes a removal counts for so far, and the last solid run that it took pages from.

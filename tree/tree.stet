@@ -1,6 +1,7 @@
 // Walks and edits a tree of entries. An edit returns the entry that takes its subtree's place, and
 // leaves it to the caller to resize that one.
 import ./arena { Arena }
+import ./build { build }
 import ./entry { Bit, Entry, empty_entry, highest_difference, max_width, number_of }
 import ./frames
 import ./leaf { is_page }
@@ -298,7 +299,7 @@ fn insert_at_leaf(
   proof leaf.still_maps(arena.lists, arena.lists, tree, model.without(page.first()), model)
   proof leaf.two_make_a_row(both[0], both[1], model)
   if highest_difference(tree.start(), page.start()) < tree.top() {
-    return rebuild.build(edit arena, both, model, area)
+    return build(edit arena, both, model, area)
   }
 
   leaf.merge(edit arena, both, model)
@@ -351,7 +352,7 @@ pub fn cut_out(
   if before.is_empty() { return after }
   if after.is_empty() { return before }
   proof leaf.two_make_a_row(before, after, model)
-  rebuild.build(edit arena, [before, after], model, area)
+  build(edit arena, [before, after], model, area)
 }
 
 // Stores what an edit left in one of a node's slots.

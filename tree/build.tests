@@ -1,5 +1,6 @@
 import random
 import ./audit
+import ./model { everywhere }
 
 fn built(edit arena: Arena, page_numbers: [u64]) -> Entry {
   build(
