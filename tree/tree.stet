@@ -5,6 +5,7 @@ import ./build { build }
 import ./entry { Bit, Entry, empty_entry, highest_difference, max_width, number_of }
 import ./frames
 import ./leaf { is_page }
+import ./lists
 import ./model as models { Area, Model, around, everywhere }
 import ./node { Header, child_of, is_live, occupancy }
 import ./pool { Pool }
@@ -323,7 +324,7 @@ fn remove_at_leaf(
   spec fewer = model.without(page >> 12)
   if tree.is_list() {
     leaf.clear(edit arena, tree, page, model)
-    return rebuild.resize_list(edit arena, tree, proof_only(fewer), area)
+    return lists.narrow(edit arena, tree, proof_only(fewer), area)
   }
 
   cut_out(edit arena, tree, number_of(page), number_of(page) + 1, proof_only(fewer), area)
