@@ -282,7 +282,7 @@ fn PageTable.cooldown_above(self, page: u64) -> Int {
 // Returns a table whose root has 8,192 slots and 512 changes to wait for, less the two it has seen.
 fn cooling_crowd() -> PageTable {
   var pages = mapping_in_step(numbers_below(4096).map(n => n * 16))
-  pages.root = rebuild.repack(edit pages.arena, pages.root, pages.page_count, pages.model)
+  pages.root = repack.repack(edit pages.arena, pages.root, pages.page_count, pages.model)
   for _ in 0..2 { pages.toggle(0) }
   expect audit.slots(pages.root) == 8192 and pages.cooldown_above(0) == 510
   pages
@@ -382,7 +382,7 @@ fn Twins.compare_pages(self) {
 fn Twins.compare_repacked(self) {
   var repacked = copy self
   repacked.pages.root =
-    rebuild.repack(edit repacked.pages.arena, repacked.pages.root, @pages.page_count, @pages.model)
+    repack.repack(edit repacked.pages.arena, repacked.pages.root, @pages.page_count, @pages.model)
   expect repacked.pages.arena_bytes() < max(80 * @model.size, 1)
   repacked.compare_pages()
 }
@@ -783,7 +783,7 @@ test "a node that narrows for a large range leaves a cooling one beneath it whol
   var pages = Allowance.used_up.table()
   for n in 0..8000 { pages.map(address_of(crowd + n), 0) }
   for slot in 0..127 { pages.map(address_of(slot << slot_bits), 0) }
-  pages.root = rebuild.repack(edit pages.arena, pages.root, pages.page_count, pages.model)
+  pages.root = repack.repack(edit pages.arena, pages.root, pages.page_count, pages.model)
   _ = pages.unmap(address_of(126 << slot_bits))
   expect audit.slots(pages.root) == 256 and pages.cooldown_above(address_of(crowd)) == 1000
 
@@ -864,7 +864,7 @@ test "far pages can't make a node over guarded ranges lose its cooldown" {
     for n in 1..20 { _ = pages.unmap(start + address_of(n * 50_001)) }
   }
 
-  pages.root = rebuild.repack(edit pages.arena, pages.root, pages.page_count, pages.model)
+  pages.root = repack.repack(edit pages.arena, pages.root, pages.page_count, pages.model)
   cooldown = node.cooldown(pages.arena, pages.root)
   for _ in 0..2 * cooldown {
     for page in [u64(1 << 58), 1 << 59, 5 << 57] { pages.toggle(page) }

@@ -9,10 +9,8 @@ import ./build { build }
 import ./due { is_due }
 import ./entry { Entry, empty_entry }
 import ./leaf { covers }
-import ./lists
-import ./model as models { Area, Model, everywhere, mapped }
+import ./model as models { Area, Model }
 import ./node
-import ./pool { Pool }
 import ./solid
 import ./subtree { are_trees, holds }
 
@@ -24,10 +22,10 @@ pub type Scope {
   pub readonly credit: Int = 0,
   // Whether a large range's nodes stay whole unless they're in the way. They're slow to rebuild,
   // and would come back much as they are.
-  spares_ranges: Bool = false,
+  pub readonly spares_ranges: Bool = false,
 }
 
-const everything = Scope {}
+pub const everything = Scope {}
 
 pub fn scope_of(arena: Arena, root: Entry) -> Scope {
   Scope {
@@ -80,53 +78,6 @@ pub fn resize(
   dismantle(edit arena, tree, scope, edit pieces, model, area, proof_only(area.first))
   solid.join(edit pieces, proof_only(arena), model, area)
   build(edit arena, pieces, model, area, scope.credit)
-}
-
-// Rebuilds a whole tree in a new pool of nodes, which leaves none free. The old pool is dropped
-// first. Lists are slow to move, so they only get a new pool if a third of theirs is free, or if it
-// has more than the 48 bytes a page that the nodes leave for it.
-//
-// If the scope leaves some node whole, the nodes' pool has to stay. The lists then only move if
-// that frees enough to pay for going through every node.
-pub fn repack(
-  edit arena: Arena,
-  root: Entry,
-  page_count: Size,
-  model: ProofOnly<Model>,
-  scope: Scope = everything,
-) -> Entry {
-  proved require holds(arena, root, model, everywhere()),
-    page_count == mapped(model, 0, models.page_limit)
-  claim holds(arena, result, model, everywhere())
-  claim if scope == everything {
-    arena.nodes.bytes() <= 80 * page_count and arena.lists.bytes() <= 48 * page_count
-  }
-
-  var pieces = List<Entry>()
-  if scope.credit == 0 and not scope.spares_ranges {
-    pieces.reserve_exact(arena.nodes.cells_in_use())
-  }
-
-  dismantle(edit arena, root, scope, edit pieces, model, proof_only(everywhere()), proof_only(0))
-  solid.join(edit pieces, proof_only(arena), model, proof_only(everywhere()))
-  has_nodes = pieces.any(piece => piece.is_node())
-  if not has_nodes {
-    arena.nodes = Pool.new()
-    arena.nodes = Pool.with_room(4 * pieces.size)
-  }
-
-  tree = if pieces.is_empty() {
-    empty_entry
-  } else {
-    build(edit arena, pieces, model, proof_only(everywhere()), scope.credit)
-  }
-
-  if has_nodes and arena.lists.free_bytes() < arena.nodes.bytes() { return tree }
-  if not arena.lists.is_wasteful() and arena.lists.bytes() <= 48 * page_count { return tree }
-
-  room = 4 * arena.lists.cells_in_use()
-  old_lists = replace(edit arena.lists, Pool.with_room(room))
-  lists.move_in(edit arena, old_lists, tree, model, proof_only(everywhere()))
 }
 
 // Releases a tree's nodes, and lists its pieces in order of address. Those are its leaves, and any

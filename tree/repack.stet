@@ -1,0 +1,87 @@
+// Keeps the arena within its bound, by rebuilding the whole tree in new pools. Every edit ends
+// here, since the root has no parent to resize it.
+import ./arena { Arena }
+import ./build { build }
+import ./due { is_due }
+import ./entry { Entry, empty_entry }
+import ./lists
+import ./model { Model, everywhere, mapped, page_limit }
+import ./pool { Pool }
+import ./rebuild { Scope, dismantle, everything }
+import ./solid
+import ./subtree { holds }
+
+// A repacked table takes under 80 bytes a page, and the gap keeps repacking rare.
+pub const max_bytes_per_page = 128
+
+// Resizes the root if it's due, and keeps the arena within its bound. One repack usually does
+// both.
+pub fn tidy(edit arena: Arena, root: Entry, page_count: Size, model: ProofOnly<Model>) -> Entry {
+  proved require holds(arena, root, model, everywhere()), page_count == mapped(model, 0, page_limit)
+  claim holds(arena, result, model, everywhere()) and not is_too_large(arena, page_count)
+
+  var resized = root
+  if not needs_repacking(arena, page_count) {
+    if not is_due(arena, root) { return root }
+    resized = repack(edit arena, root, page_count, model, rebuild.scope_of(arena, root))
+    if not needs_repacking(arena, page_count) { return resized }
+  }
+
+  // The bound can't wait for the nodes that are cooling.
+  repack(edit arena, resized, page_count, model)
+}
+
+// Beside a large range the bound is so high that it would never make the arena shrink.
+fn needs_repacking(arena: Arena, page_count: Size) -> Bool {
+  is_too_large(arena, page_count) or arena.is_mostly_free()
+}
+
+pub fn is_too_large(arena: Arena, page_count: Size) -> Bool {
+  arena.bytes() > max_bytes_per_page * page_count
+}
+
+// Rebuilds a whole tree in a new pool of nodes, which leaves none free. The old pool is dropped
+// first. Lists are slow to move, so they only get a new pool if a third of theirs is free, or if it
+// has more than the 48 bytes a page that the nodes leave for it.
+//
+// If the scope leaves some node whole, the nodes' pool has to stay. The lists then only move if
+// that frees enough to pay for going through every node.
+pub fn repack(
+  edit arena: Arena,
+  root: Entry,
+  page_count: Size,
+  model: ProofOnly<Model>,
+  scope: Scope = everything,
+) -> Entry {
+  proved require holds(arena, root, model, everywhere()), page_count == mapped(model, 0, page_limit)
+  claim holds(arena, result, model, everywhere())
+  claim if scope == everything {
+    arena.nodes.bytes() <= 80 * page_count and arena.lists.bytes() <= 48 * page_count
+  }
+
+  var pieces = List<Entry>()
+  if scope.credit == 0 and not scope.spares_ranges {
+    pieces.reserve_exact(arena.nodes.cells_in_use())
+  }
+
+  dismantle(edit arena, root, scope, edit pieces, model, proof_only(everywhere()), proof_only(0))
+  solid.join(edit pieces, proof_only(arena), model, proof_only(everywhere()))
+  has_nodes = pieces.any(piece => piece.is_node())
+  if not has_nodes {
+    arena.nodes = Pool.new()
+    arena.nodes = Pool.with_room(4 * pieces.size)
+  }
+
+  tree = if pieces.is_empty() {
+    empty_entry
+  } else {
+    build(edit arena, pieces, model, proof_only(everywhere()), scope.credit)
+  }
+
+  if has_nodes and arena.lists.free_bytes() < arena.nodes.bytes() { return tree }
+  if not arena.lists.is_wasteful() and arena.lists.bytes() <= 48 * page_count { return tree }
+
+  room = 4 * arena.lists.cells_in_use()
+  old_lists = replace(edit arena.lists, Pool.with_room(room))
+  lists.move_in(edit arena, old_lists, tree, model, proof_only(everywhere()))
+}
