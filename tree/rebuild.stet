@@ -9,8 +9,9 @@ import ./build { build }
 import ./due { is_due }
 import ./entry { Entry, empty_entry }
 import ./leaf { covers }
-import ./model as models { Area, Model }
+import ./model { Area, Model, everywhere, mapped, page_limit }
 import ./node
+import ./pool { Pool }
 import ./solid
 import ./subtree { are_trees, holds }
 
@@ -73,17 +74,79 @@ pub fn resize(
   claim result.is_empty() == tree.is_empty()
 
   if not is_due(arena, tree) { return tree }
-  scope = scope_of(arena, tree)
-  var pieces = List<Entry>()
-  dismantle(edit arena, tree, scope, edit pieces, model, area, proof_only(area.first))
-  solid.join(edit pieces, proof_only(arena), model, area)
-  build(edit arena, pieces, model, area, scope.credit)
+  var pieces = take_apart(edit arena, tree, scope_of(arena, tree), model, area)
+  pieces.put_together(edit arena, model, area)
+}
+
+// A tree that's halfway through a rebuild, with the credit of the node that was at its top.
+pub data Pieces { row: List<Entry>, credit: Int }
+
+pub fn Pieces.has_nodes(self) -> Bool { @row.any(piece => piece.is_node()) }
+
+// Begins a rebuild. A caller that knows about how many pieces there will be can give them room.
+pub inline fn take_apart(
+  edit arena: Arena,
+  tree: Entry,
+  scope: Scope,
+  model: ProofOnly<Model>,
+  area: ProofOnly<Area>,
+  room: Size = 0,
+) -> Pieces {
+  proved require holds(arena, tree, model, area), area.size() >= 0
+  claim covers(result.row, model, area) and are_trees(arena, result.row, model)
+  claim arena.keeps_outside(old arena, area)
+  claim if scope == everything { not result.has_nodes() }
+
+  var row = List<Entry>()
+  row.reserve_exact(room)
+  dismantle(edit arena, tree, scope, edit row, model, area, proof_only(area.first))
+  Pieces { row, credit: scope.credit }
+}
+
+// Ends a rebuild, and returns the new subtree.
+pub inline fn Pieces.put_together(
+  edit self,
+  edit arena: Arena,
+  model: ProofOnly<Model>,
+  area: ProofOnly<Area>,
+) -> Entry {
+  proved require covers(@row, model, area), are_trees(arena, @row, model), area.is_aligned()
+  claim holds(arena, result, model, area)
+    and not result.is_empty()
+    and arena.keeps_outside(old arena, area)
+  claim arena.nodes.bytes() <= old arena.nodes.bytes() + 80 * mapped(model, area.first, area.end)
+  claim if not (old self).has_nodes() { not @has_nodes() }
+
+  solid.join(edit @row, proof_only(arena), model, area)
+  build(edit arena, @row, model, area, @credit)
+}
+
+// Ends a rebuild of the whole tree. Unless some node was left whole, none is in use, so the new
+// ones get a new pool with no free blocks.
+pub inline fn Pieces.put_together_as_root(
+  edit self,
+  edit arena: Arena,
+  model: ProofOnly<Model>,
+) -> Entry {
+  proved require covers(@row, model, everywhere()), are_trees(arena, @row, model)
+  claim holds(arena, result, model, everywhere()) and result.is_empty() == (old @row).is_empty()
+  claim if not (old self).has_nodes() {
+    not @has_nodes() and arena.nodes.bytes() <= 80 * mapped(model, 0, page_limit)
+  }
+
+  if not @has_nodes() {
+    arena.nodes = Pool.new()  // The old pool goes first, so that the host never holds both.
+    arena.nodes = Pool.with_room(4 * @row.size)
+  }
+
+  if @row.is_empty() { return empty_entry }
+  @put_together(edit arena, model, proof_only(everywhere()))
 }
 
 // Releases a tree's nodes, and lists its pieces in order of address. Those are its leaves, and any
 // node that's outside the scope.
 // allow(deep-input): each level uses up at least one of a page number's 52 bits.
-pub fn dismantle(
+fn dismantle(
   edit arena: Arena,
   tree: Entry,
   scope: Scope,

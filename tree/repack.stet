@@ -1,14 +1,12 @@
 // Keeps the arena within its bound, by rebuilding the whole tree in new pools. Every edit ends
 // here, since the root has no parent to resize it.
 import ./arena { Arena }
-import ./build { build }
 import ./due { is_due }
-import ./entry { Entry, empty_entry }
+import ./entry { Entry }
 import ./lists
 import ./model { Model, everywhere, mapped, page_limit }
 import ./pool { Pool }
-import ./rebuild { Scope, dismantle, everything }
-import ./solid
+import ./rebuild { Scope, everything }
 import ./subtree { holds }
 
 // A repacked table takes under 80 bytes a page, and the gap keeps repacking rare.
@@ -40,12 +38,11 @@ pub fn is_too_large(arena: Arena, page_count: Size) -> Bool {
   arena.bytes() > max_bytes_per_page * page_count
 }
 
-// Rebuilds a whole tree in a new pool of nodes, which leaves none free. The old pool is dropped
-// first. Lists are slow to move, so they only get a new pool if a third of theirs is free, or if it
-// has more than the 48 bytes a page that the nodes leave for it.
+// Rebuilds a whole tree. Lists are slow to move, so they only get a new pool if a third of theirs
+// is free, or if it has more than the 48 bytes a page that the nodes leave for it.
 //
-// If the scope leaves some node whole, the nodes' pool has to stay. The lists then only move if
-// that frees enough to pay for going through every node.
+// If the scope leaves some node whole, the lists only move if that frees enough to pay for going
+// through every node.
 pub fn repack(
   edit arena: Arena,
   root: Entry,
@@ -59,28 +56,18 @@ pub fn repack(
     arena.nodes.bytes() <= 80 * page_count and arena.lists.bytes() <= 48 * page_count
   }
 
-  var pieces = List<Entry>()
-  if scope.credit == 0 and not scope.spares_ranges {
-    pieces.reserve_exact(arena.nodes.cells_in_use())
-  }
-
-  dismantle(edit arena, root, scope, edit pieces, model, proof_only(everywhere()), proof_only(0))
-  solid.join(edit pieces, proof_only(arena), model, proof_only(everywhere()))
-  has_nodes = pieces.any(piece => piece.is_node())
-  if not has_nodes {
-    arena.nodes = Pool.new()
-    arena.nodes = Pool.with_room(4 * pieces.size)
-  }
-
-  tree = if pieces.is_empty() {
-    empty_entry
+  most_pieces = if scope.credit == 0 and not scope.spares_ranges {
+    arena.nodes.cells_in_use()
   } else {
-    build(edit arena, pieces, model, proof_only(everywhere()), scope.credit)
+    0
   }
 
-  if has_nodes and arena.lists.free_bytes() < arena.nodes.bytes() { return tree }
-  if not arena.lists.is_wasteful() and arena.lists.bytes() <= 48 * page_count { return tree }
+  var pieces =
+    rebuild.take_apart(edit arena, root, scope, model, proof_only(everywhere()), most_pieces)
+  tree = pieces.put_together_as_root(edit arena, model)
 
+  if not arena.lists.is_wasteful() and arena.lists.bytes() <= 48 * page_count { return tree }
+  if arena.lists.free_bytes() < arena.nodes.bytes() and pieces.has_nodes() { return tree }
   room = 4 * arena.lists.cells_in_use()
   old_lists = replace(edit arena.lists, Pool.with_room(room))
   lists.move_in(edit arena, old_lists, tree, model, proof_only(everywhere()))

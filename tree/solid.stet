@@ -35,8 +35,8 @@ pub const cuts_per_piece = 4
 
 // Whether a run that starts in a node would make it narrow, once it had been cut to fit.
 pub fn is_too_long_for(run: Entry, parent: Entry) -> Bool {
-  inside = min(run.end_number(), parent.end_number()) - run.first_number()
-  inside >> (parent.shift() - offset_bits) >= 2 * too_many_slots
+  limit = (2 * too_many_slots) << (parent.shift() - offset_bits)
+  run.span() >= limit and parent.end_number() - run.first_number() >= limit
 }
 
 // Whether an entry is a solid run that has all the pages of its slot.
