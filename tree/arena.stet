@@ -7,7 +7,7 @@ pub data Arena {
   nodes: Pool<2> = Pool.new(),
   // A list's slot takes one.
   lists: Pool<1> = Pool.new(),
-  // How many pages may be merged into leaves for now (see leaf.stet).
+  // How many pages may be merged into leaves for now (see waiting.stet).
   allowance: Int = 0,
 }
 

@@ -7,6 +7,7 @@ import ./model as models { Area, Model, around, mapped }
 import ./node { is_live, occupancy }
 import ./solid
 import ./subtree { are_trees, has_children, holds, is_empty_from }
+import ./waiting
 
 part proofs/build
 
@@ -77,7 +78,7 @@ pub fn build(
   // If a cooling node stopped this one from widening, it tries again at growing intervals, until
   // its credit covers that cooldown.
   delay = if width < widest { 1 + credit / 8 } else { 0 }
-  count = if has_solid_runs { solid.work_of(pieces) } else { pieces.size }
+  count = if has_solid_runs { waiting.work_of(pieces) } else { pieces.size }
   cooldown = count / pieces_per_change + delay
   own_credit = if has_nodes { credit_to_keep(arena, pieces, credit) } else { 0 }
   tree =

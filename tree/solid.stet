@@ -2,7 +2,7 @@
 // never copied into a list or split into pages. One that doesn't fit in a slot is cut into shorter
 // runs.
 import ./arena { Arena }
-import ./entry { Bit, Entry, highest_difference, offset_bits }
+import ./entry { Bit, Entry, offset_bits }
 import ./leaf { covers, is_mapped_run }
 import ./model { Area, Model, around }
 import ./subtree { are_trees }
@@ -14,9 +14,6 @@ pub const min_pages = 65
 // 8 GiB.
 pub const chunk_shift = 33
 
-// Ranges that continue each other count as one for each TiB, which is the most that a call can map.
-const range_shift = 40
-
 // A solid run would keep a node half full at any width, until it had a slot for each page. So a
 // node stops widening once solid runs fill this many of its slots. A hole in one then takes a node
 // of 32 slots for each five bits of the run's length.
@@ -25,13 +22,6 @@ pub const enough_slots = 16
 // A node narrows if they'd still fill this many slots of the narrower one. One that has just been
 // built isn't close to that.
 pub const too_many_slots = 4 * enough_slots
-
-// So a run is cut about this many times for each bit that it takes to part it from a neighbor.
-const cuts_per_bit = 6
-
-// A rebuild makes those cuts all over again. So this many of them add as much to a node's cooldown
-// as another piece would, and when a call first makes them, they count as one more change.
-pub const cuts_per_piece = 4
 
 // Whether a run that starts in a node would make it narrow, once it had been cut to fit.
 pub fn is_too_long_for(run: Entry, parent: Entry) -> Bool {
@@ -123,50 +113,13 @@ pub fn cut(
 // Whether two pieces could be one solid run, within a chunk.
 pub fn can_join(lower: Entry, upper: Entry) -> Bool { continues_within(chunk_shift, lower, upper) }
 
-// Whether two pieces count as one range. If each of its runs counted as a change, one that came and
-// went would pay for a large rebuild every few calls.
-pub fn are_one_range(lower: Entry, upper: Entry) -> Bool {
-  continues_within(range_shift, lower, upper)
-}
-
-fn continues_within(shift: Bit, lower: Entry, upper: Entry) -> Bool {
+// Whether two pieces could be one solid run that stays within one multiple of 2^shift bytes.
+pub fn continues_within(shift: Bit, lower: Entry, upper: Entry) -> Bool {
   (lower.is_solid() or upper.is_solid())
     and lower.is_run()
     and upper.is_run()
     and leaf.continues(lower, upper)
     and (lower.start() ^ upper.last_page()) >> shift == 0
-}
-
-// Returns how many single pages would be about as much work to rebuild as these pieces.
-pub fn work_of(pieces: [Entry]) -> Int {
-  var runs = 0, cuts = 0
-  for at in 1..pieces.size {
-    if are_one_range(pieces[at - 1], pieces[at]) {
-      runs += 1
-    } else {
-      cuts += cuts_to_part(pieces[at - 1], pieces[at])
-    }
-  }
-
-  pieces.size - runs + (runs + cuts) / cuts_per_piece
-}
-
-// Returns about how many cuts it takes to give two neighbors slots of their own.
-fn cuts_to_part(lower: Entry, upper: Entry) -> Int {
-  span = max(solid_span(lower), solid_span(upper))
-  if span == 0 { return 0 }
-  parting = highest_difference(lower.last_page(), upper.start()) - offset_bits
-  cuts_per_bit * (span >> (parting + 1)).bit_width()
-}
-
-fn solid_span(piece: Entry) -> Int {
-  if piece.is_solid() { piece.span() } else { 0 }
-}
-
-// Whether mapping this run of a range counts as a change. Those at its ends do, and so does one for
-// each 32 GiB, which lets a node keep up as ranges fill it.
-pub fn is_a_change(run: Entry, first: Int, end: Int) -> Bool {
-  run.first_number() == first or run.end_number() == end or run.end_number() % (1 << 23) == 0
 }
 
 // Undoes the cuts in a row of pieces, so that a rebuild only makes those that are still needed.
