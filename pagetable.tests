@@ -276,7 +276,7 @@ test "a few pages that come and go can't keep a large table resizing" {
 // Returns the cooldown of the last node on a mapped page's walk.
 fn PageTable.cooldown_above(self, page: u64) -> Int {
   spot = tree.walk(@arena, @root, page, @model) else panic("the page is mapped")
-  node.cooldown(@arena, spot.parent)
+  node.wait_of(@arena, spot.parent).cooldown
 }
 
 // Returns a table whose root has 8,192 slots and 512 changes to wait for, less the two it has seen.
@@ -865,12 +865,12 @@ test "far pages can't make a node over guarded ranges lose its cooldown" {
   }
 
   pages.root = repack.repack(edit pages.arena, pages.root, pages.page_count, pages.model)
-  cooldown = node.cooldown(pages.arena, pages.root)
+  cooldown = node.wait_of(pages.arena, pages.root).cooldown
   for _ in 0..2 * cooldown {
     for page in [u64(1 << 58), 1 << 59, 5 << 57] { pages.toggle(page) }
   }
 
-  expect node.cooldown(pages.arena, pages.root) == cooldown > 50
+  expect node.wait_of(pages.arena, pages.root).cooldown == cooldown > 50
 }
 
 test "the arena shrinks as pages leave from beside a large range" {

@@ -60,7 +60,7 @@ fn check_entry(arena: Arena, tree: Entry, edit totals: Totals) {
   expect counts.occupied == occupied and counts.unguarded == unguarded
   expect counts.solid_slots <= solid_slots and 2 * counts.solid_pairs <= solid_slots
   if tree.has_header() and tree.slot_count() < 256 { expect counts.solid_slots == solid_slots }
-  if counts.cooldown == 0 {
+  if counts.wait.cooldown == 0 {
     expect 4 * occupied > tree.slot_count()
     expect occupied + unguarded + solid_slots < tree.slot_count()
       or tree.shift() == 12

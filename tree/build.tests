@@ -121,5 +121,5 @@ test "a node waits for the slots that solid runs take beneath it" (seed: u64) {
 
   var arena = Arena {}
   root = build(edit arena, pieces, proof_only(Model()), proof_only(everywhere()))
-  expect audit.check(arena, root).cells <= 100 * (node.cooldown(arena, root) + 1)
+  expect audit.check(arena, root).cells <= 100 * (node.wait_of(arena, root).cooldown + 1)
 }

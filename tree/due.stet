@@ -17,7 +17,7 @@ pub fn is_due(arena: Arena, tree: Entry) -> Bool {
 
   counts = node.header(arena, tree)
   if has_needless_cuts(arena, tree, counts) { return true }
-  counts.cooldown == 0
+  not counts.wait.is_cooling()
     and (node.is_sparse(counts.occupied, tree.width()) or may_widen(tree, counts))
 }
 

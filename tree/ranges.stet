@@ -139,7 +139,7 @@ fn take_apart_for(
   claim is_start_of(run, old run) and is_row_with(result.row, run, arena, was, area)
   claim arena.keeps_outside(old arena, area)
 
-  var pieces = rebuild.take_apart(edit arena, tree, rebuild.scope_of(arena, tree), was, area)
+  var pieces = rebuild.take_apart(edit arena, tree, waiting.scope_of(arena, tree), was, area)
   add_to_row(edit pieces.row, edit run, proof_only(arena), was, area)
   pieces
 }

@@ -1,9 +1,6 @@
-// Resizes nodes, by taking a subtree apart and building it again from its leaves. That lets a node
-// change by many bits in one pass, and counts exactly how full the new one will be.
-//
-// A node that was made above a large, cooling one can be resized without waiting for it, by leaving
-// it whole. It's then one *piece* of the new subtree, just as each leaf is. A large range's
-// nodes are left whole in the same way, if they lie well beneath the one that's resized.
+// Resizes a node, by taking its subtree apart and building it again from the pieces. That lets it
+// change by many bits in one pass. The pieces are the leaves, and any nodes that the rebuild hasn't
+// yet paid to take apart (see waiting.stet).
 import ./arena { Arena }
 import ./build { build }
 import ./due { is_due }
@@ -14,53 +11,7 @@ import ./node
 import ./pool { Pool }
 import ./solid
 import ./subtree { are_trees, holds }
-
-// How much of a tree a rebuild may take apart.
-pub type Scope {
-  // The node that's being rebuilt, which is taken apart even if it's cooling.
-  root: Entry = empty_entry,
-  // That node's credit. Without one, it has waited for all that's beneath it.
-  pub readonly credit: Int = 0,
-  // Whether a large range's nodes stay whole unless they're in the way. They're slow to rebuild,
-  // and would come back much as they are.
-  pub readonly spares_ranges: Bool = false,
-}
-
-pub const everything = Scope {}
-
-pub fn scope_of(arena: Arena, root: Entry) -> Scope {
-  Scope {
-    root,
-    // A node that's rebuilt early hasn't waited for what's beneath it, so it needs a credit too.
-    credit: max(node.credit(arena, root), Int(node.cooldown(arena, root) > 0)),
-    // One that's a fair share of the table can afford it all, which lets a repack drop the pool.
-    spares_ranges: 8 * root.slot_count() < arena.nodes.cells_in_use(),
-  }
-}
-
-// A credit may cut short a cooldown of its own size, plus the slots that the rebuild visits anyway.
-fn Scope.has(self, arena: Arena, tree: Entry) -> Bool {
-  claim if self == everything { result }
-
-  if tree == @root { return true }
-  if @spares_ranges and tree.top() < @root.shift() and is_of_a_range(arena, tree) { return false }
-  @credit == 0 or node.cooldown(arena, tree) <= @credit + @root.slot_count()
-}
-
-// Once one of a range's nodes is taken apart, so are those beneath it, so that its runs can join.
-fn Scope.beneath(self, arena: Arena, tree: Entry) -> Scope {
-  claim if self == everything { result == everything }
-
-  Scope { ..self, spares_ranges: @spares_ranges and not is_of_a_range(arena, tree) }
-}
-
-// A node that's still waiting for solid runs counts too. If it were built again without them, it
-// would lose its cooldown, and could soon take them apart once more.
-fn is_of_a_range(arena: Arena, tree: Entry) -> Bool {
-  if not tree.has_header() { return false }  // It's too small to be worth sparing.
-  counts = node.header(arena, tree)
-  counts.solid_slots > 0 or (counts.waits_for_runs and counts.cooldown > 0)
-}
+import ./waiting { Credit, Scope, everything, scope_of }
 
 // Rebuilds a subtree if it's due.
 pub fn resize(
@@ -79,7 +30,7 @@ pub fn resize(
 }
 
 // A tree that's halfway through a rebuild, with the credit of the node that was at its top.
-pub data Pieces { row: List<Entry>, credit: Int }
+pub data Pieces { row: List<Entry>, credit: Credit? }
 
 pub fn Pieces.has_nodes(self) -> Bool { @row.any(piece => piece.is_node()) }
 

@@ -6,8 +6,9 @@ import ./entry { Entry }
 import ./lists
 import ./model { Model, everywhere, mapped, page_limit }
 import ./pool { Pool }
-import ./rebuild { Scope, everything }
+import ./rebuild
 import ./subtree { holds }
+import ./waiting { Scope, everything, scope_of }
 
 // A repacked table takes under 80 bytes a page, and the gap keeps repacking rare.
 pub const max_bytes_per_page = 128
@@ -21,7 +22,7 @@ pub fn tidy(edit arena: Arena, root: Entry, page_count: Size, model: ProofOnly<M
   var resized = root
   if not needs_repacking(arena, page_count) {
     if not is_due(arena, root) { return root }
-    resized = repack(edit arena, root, page_count, model, rebuild.scope_of(arena, root))
+    resized = repack(edit arena, root, page_count, model, scope_of(arena, root))
     if not needs_repacking(arena, page_count) { return resized }
   }
 
@@ -56,12 +57,7 @@ pub fn repack(
     arena.nodes.bytes() <= 80 * page_count and arena.lists.bytes() <= 48 * page_count
   }
 
-  most_pieces = if scope.credit == 0 and not scope.spares_ranges {
-    arena.nodes.cells_in_use()
-  } else {
-    0
-  }
-
+  most_pieces = if scope.is_unlimited() { arena.nodes.cells_in_use() } else { 0 }
   var pieces =
     rebuild.take_apart(edit arena, root, scope, model, proof_only(everywhere()), most_pieces)
   tree = pieces.put_together_as_root(edit arena, model)

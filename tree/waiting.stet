@@ -1,6 +1,23 @@
 // The rules on waiting, which keep resizing rare.
+//
+// A resize takes time for all that it goes through, and a few well-placed pages can make a huge
+// subtree look too full and too empty by turns. So the *changes* that callers make have to pay for
+// it first, in one of three ways:
+//
+// - A node's *cooldown* pays for rebuilding it. One that's built over n pieces waits for n / 8
+//   changes beneath it.
+// - A node's *credit* pays for taking apart others beneath it that are still cooling. Until it has
+//   enough, it's rebuilt with those left whole.
+// - The table's *allowance* pays for merging pages into a leaf, and so for splitting it again.
+//
+// Each change pays for a fixed amount of work at each node above it. So whatever pages a caller
+// picks, a large resize comes only once in many changes, and adds little to the average call.
+//
+// Three kinds of rebuild don't wait: undoing needless cuts (due.stet), narrowing for a large range
+// (ranges.stet), and repacking an arena that's too large or mostly free (repack.stet).
 import ./arena { Arena }
 import ./entry { Entry, empty_entry, highest_difference, offset_bits }
+import ./node
 import ./solid
 
 // What counts as a change.
@@ -65,14 +82,83 @@ fn are_one_range(lower: Entry, upper: Entry) -> Bool {
   solid.continues_within(range_shift, lower, upper)
 }
 
-// The cooldown.
+// The cooldown and the credit.
+
+// What a node is waiting for. It's kept in the node's header.
+pub data Wait {
+  // How many changes must still be made beneath the node before it may be rebuilt.
+  cooldown: Int = 0,
+  // A node that was made above a cooling one, or one that was left whole, hasn't waited for it. So
+  // it saves up its own changes here. Any other node has waited for all that's beneath it, and has
+  // no need of a credit.
+  credit: Credit? = none,
+  // Whether the cooldown is for rebuilding solid runs, which may be far beneath the node.
+  is_for_runs: Bool = false,
+}
+
+// A number of changes, counting the one that made the node.
+pub type Credit = Int where it >= 1
+
+const new_credit: Credit = 1
+
+// Each change pays for rebuilding this many pieces.
+const pieces_per_change = 8
+
+// A node that a cooling one has stopped from widening tries again once its credit has grown by one
+// part in this many. So it only tries a few times for each doubling, until it can pay.
+const credit_per_retry = 8
+
+pub fn Wait.is_cooling(self) -> Bool { @cooldown > 0 }
+
+// Whether changes still make any difference to a node.
+pub fn Wait.is_counting(self) -> Bool { @is_cooling() or @credit is not none }
+
+pub fn Wait.after(self, changes: Int) -> Wait {
+  Wait {
+    ..self,
+    cooldown: max(@cooldown - changes, 0),
+    credit: if @credit is some(saved) { saved + changes } else { none },
+  }
+}
+
+// Returns the wait for a node that's put above one with this wait. The new node may be rebuilt at
+// once, but mustn't take apart what's still cooling beneath it.
+pub fn Wait.for_a_new_parent(self) -> Wait {
+  if @is_counting() { Wait { credit: new_credit } } else { Wait {} }
+}
+
+// Returns the wait for a node that's built over these pieces, given the credit of the one that it
+// replaces. It's held back if a whole node among them stopped it from widening.
+pub inline fn for_a_built_node(
+  arena: Arena,
+  pieces: [Entry],
+  credit: Credit?,
+  has_nodes: Bool,
+  has_solid_runs: Bool,
+  is_held_back: Bool,
+) -> Wait {
+  work = if has_solid_runs { work_of(pieces) } else { pieces.size }
+  delay = if is_held_back { 1 + (credit else 0) / credit_per_retry } else { 0 }
+  Wait {
+    cooldown: work / pieces_per_change + delay,
+    credit: if has_nodes { credit_to_keep(arena, pieces, credit) } else { none },
+    is_for_runs: has_solid_runs,
+  }
+}
+
+// A credit starts again unless it's still being saved for one of the nodes that were left whole.
+// Otherwise a spared range would let it grow for ever.
+fn credit_to_keep(arena: Arena, pieces: [Entry], credit: Credit?) -> Credit {
+  saved = credit else return new_credit
+  if pieces.any(piece => node.wait_of(arena, piece).cooldown > saved) { saved } else { new_credit }
+}
 
 // A node stops widening once solid runs fill 16 of its 32 slots, so a run is cut about this many
 // times for each bit that it takes to part it from a neighbor.
 const cuts_per_bit = 6
 
 // Returns how many single pages would be about as much work to rebuild as these pieces.
-pub fn work_of(pieces: [Entry]) -> Int {
+fn work_of(pieces: [Entry]) -> Int {
   var runs = 0, cuts = 0
   for at in 1..pieces.size {
     if are_one_range(pieces[at - 1], pieces[at]) {
@@ -95,6 +181,62 @@ fn cuts_to_part(lower: Entry, upper: Entry) -> Int {
 
 fn solid_span(piece: Entry) -> Int {
   if piece.is_solid() { piece.span() } else { 0 }
+}
+
+// What a rebuild has paid to take apart.
+
+// How much of a tree a rebuild may take apart. Any other node is left whole.
+pub type Scope {
+  // The node that's being rebuilt, which is taken apart even if it's cooling.
+  root: Entry = empty_entry,
+  // That node's credit. Without one, it has waited for all that's beneath it.
+  pub readonly credit: Credit? = none,
+  // Whether a large range's nodes stay whole unless they're in the way. They're slow to rebuild,
+  // and would come back much as they are.
+  spares_ranges: Bool = false,
+}
+
+pub const everything = Scope {}
+
+// A node that has one in this many of the table's cells can afford to rebuild the ranges beneath
+// it, since it has to visit its own slots anyway. That lets a repack drop the pool.
+const fair_share = 8
+
+pub fn scope_of(arena: Arena, root: Entry) -> Scope {
+  wait = node.wait_of(arena, root)
+  Scope {
+    root,
+    // A node that's rebuilt early hasn't waited for what's beneath it, so it needs a credit too.
+    credit: if wait.is_cooling() { wait.credit else new_credit } else { wait.credit },
+    spares_ranges: fair_share * root.slot_count() < arena.nodes.cells_in_use(),
+  }
+}
+
+pub fn Scope.is_unlimited(self) -> Bool { @credit is none and not @spares_ranges }
+
+// A credit may cut short a cooldown of its own size, plus the slots that the rebuild visits anyway.
+pub fn Scope.has(self, arena: Arena, tree: Entry) -> Bool {
+  claim if self == everything { result }
+
+  if tree == @root { return true }
+  if @spares_ranges and tree.top() < @root.shift() and is_of_a_range(arena, tree) { return false }
+  saved = @credit else return true
+  node.wait_of(arena, tree).cooldown <= saved + @root.slot_count()
+}
+
+// Once one of a range's nodes is taken apart, so are those beneath it, so that its runs can join.
+pub fn Scope.beneath(self, arena: Arena, tree: Entry) -> Scope {
+  claim if self == everything { result == everything }
+
+  Scope { ..self, spares_ranges: @spares_ranges and not is_of_a_range(arena, tree) }
+}
+
+// A node that's still waiting for solid runs counts too. If it were built again without them, it
+// would lose its cooldown, and could soon take them apart once more.
+fn is_of_a_range(arena: Arena, tree: Entry) -> Bool {
+  if not tree.has_header() { return false }  // It's too small to be worth sparing.
+  counts = node.header(arena, tree)
+  counts.solid_slots > 0 or (counts.wait.is_for_runs and counts.wait.is_cooling())
 }
 
 // The allowance.
