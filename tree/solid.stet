@@ -29,6 +29,11 @@ pub fn is_too_long_for(run: Entry, parent: Entry) -> Bool {
   run.span() >= limit and parent.end_number() - run.first_number() >= limit
 }
 
+// Whether an entry is a solid run that would be left in two parts if it lost this page.
+pub fn is_cut_by(run: Entry, page: u64) -> Bool {
+  run.is_solid() and run.start() < page < run.last_page()
+}
+
 // Whether an entry is a solid run that has all the pages of its slot.
 pub fn fills_its_slot(below: Entry, parent: Entry) -> Bool {
   below.is_solid() and below.span() == 1 << (parent.shift() - offset_bits)
