@@ -156,8 +156,8 @@ pub spec fn is_in_the_way(model: Model, page: Int, first: Int, end: Int, distanc
   model.get(page) is not none and not (first <= page < end) and first <= page - distance < end
 }
 
-// Whether a model has lost the pages from `first` up to `end`, has those below `done` again at
-// their new places, and is otherwise as it was.
+// Whether a model has lost the pages from `first` up to `end`, has each page and hole below
+// `done` again at its new place, and is otherwise as it was.
 pub spec fn is_moved(
   was: Model,
   now: Model,
@@ -168,7 +168,7 @@ pub spec fn is_moved(
 ) -> Bool {
   every page: Int {
     now.get(page)
-      == if first <= page - distance < done and was.get(page - distance) is not none {
+      == if first <= page - distance < done {
         was.get(page - distance)
       } else if first <= page < end {
         none

@@ -272,34 +272,34 @@ pub proof fn stay_trees(before: Arena, after: Arena, trees: [Entry], model: Mode
   }
 }
 
-// A new run can go in a row of leaves or whole nodes, between two that it doesn't overlap.
+// A new run can go in a row of pieces, between two that it doesn't overlap.
 pub proof fn joins_the_row(
   arena: Arena,
-  leaves: [Entry],
+  pieces: [Entry],
   at: Int,
   run: Entry,
   was: Model,
   now: Model,
   area: Area,
 ) {
-  require leaf.covers(leaves, was, area), are_trees(arena, leaves, was), 0 <= at <= leaves.size
+  require leaf.covers(pieces, was, area), are_trees(arena, pieces, was), 0 <= at <= pieces.size
   require leaf.is_new_run(run, was, now), area.contains(run.area())
-  require at == 0 or leaves[at - 1].end() <= run.first(),
-    at == leaves.size or run.end() <= leaves[at].first()
+  require at == 0 or pieces[at - 1].end() <= run.first(),
+    at == pieces.size or run.end() <= pieces[at].first()
 
-  spec longer = leaves[..at] + [run] + leaves[at..]
+  spec longer = pieces[..at] + [run] + pieces[at..]
   claim leaf.covers(longer, now, area) and are_trees(arena, longer, now)
 
-  prove every other in 0..at { leaves[other].end() <= run.first() } by {
-    leaf.is_in_order(leaves, was, other, at - 1)
+  prove every other in 0..at { pieces[other].end() <= run.first() } by {
+    leaf.is_in_order(pieces, was, other, at - 1)
   }
 
-  prove every other in at..leaves.size { run.end() <= leaves[other].first() } by {
-    leaf.is_in_order(leaves, was, at, other)
+  prove every other in at..pieces.size { run.end() <= pieces[other].first() } by {
+    leaf.is_in_order(pieces, was, at, other)
   }
 
-  prove every other in 0..leaves.size { is_tree(arena.nodes, arena.lists, leaves[other], now) } by {
-    still_holds(arena, arena, leaves[other], was, now, leaves[other].area())
+  prove every other in 0..pieces.size { is_tree(arena.nodes, arena.lists, pieces[other], now) } by {
+    still_holds(arena, arena, pieces[other], was, now, pieces[other].area())
   }
 }
 
