@@ -135,9 +135,11 @@ fn take_apart_for(
   was: ProofOnly<Model>,
   area: ProofOnly<Area>,
 ) -> Pieces {
-  proved require holds(arena, tree, was, area), area.contains(run.area()), is_vacant_run(run, was)
+  proved require holds(arena, tree, was, area), area.is_aligned(), area.contains(run.area())
+  proved require is_vacant_run(run, was)
   claim is_start_of(run, old run) and is_row_with(result.row, run, arena, was, area)
   claim arena.keeps_outside(old arena, area)
+  claim terminates
 
   var pieces = rebuild.take_apart(edit arena, tree, waiting.scope_of(arena, tree), was, area)
   add_to_row(edit pieces.row, edit run, proof_only(arena), was, area)

@@ -43,7 +43,7 @@ pub inline fn take_apart(
   area: ProofOnly<Area>,
   room: Size = 0,
 ) -> Pieces {
-  proved require holds(arena, tree, model, area), area.size() >= 0
+  proved require holds(arena, tree, model, area), area.is_aligned()
   claim covers(result.row, model, area) and are_trees(arena, result.row, model)
   claim arena.keeps_outside(old arena, area)
   claim if scope == everything { not result.has_nodes() }
