@@ -1,4 +1,6 @@
 import random
+import ./test/support/order { Order, any_order }
+import ./tests/numbers { in_order, numbers_below, spread_out }
 import ./tree/audit
 import ./tree/node
 
@@ -44,8 +46,7 @@ test "a refused call changes nothing" {
   expect pages.map(0x3001, 0x7800) fails :misaligned(0x3001)
   expect pages.unmap(0x1001) fails :misaligned(0x1001)
   expect pages.unmap(0x3000) is none
-  expect pages.arena == before.arena and pages.root == before.root
-  expect pages.page_count == before.page_count
+  expect pages.is_laid_out_as(before)
 }
 
 test "a refusal names the address" {
@@ -96,8 +97,6 @@ fn mapping(page_numbers: [u64]) -> PageTable {
   pages
 }
 
-fn numbers_below(count: Int) -> List<u64> { List.filled_by(count, n => u64(n)) }
-
 test "a node widens with the page that would leave the wider one half full" {
   var pages = mapping([0, 4, 6])
   expect audit.slots(pages.root) == 4
@@ -121,21 +120,8 @@ test "a node narrows when it's down to a quarter full" {
   expect audit.slots(pages.root) == 16
 }
 
-type Order = rising | falling | shuffled
-
-fn Order.arrange(self, take numbers: List<u64>) -> List<u64> {
-  var rng = random.new(2)
-  match self {
-    :rising => numbers.sort()
-    :falling => numbers.sort_with((a, b) => a > b)
-    :shuffled => rng.shuffle(edit numbers)
-  }
-
-  numbers
-}
-
 test "a dense region becomes one node, in whatever order it's mapped" {
-  pages = mapping(each(Order.all).arrange(numbers_below(4096)))
+  pages = mapping(in_order(each(Order.all), numbers_below(4096)))
   expect audit.slots(pages.root) == 4096
   for number in numbers_below(4096) { expect pages.walk_length(number * 4096) == 1 }
 }
@@ -147,7 +133,7 @@ fn mapping_in_step(page_numbers: [u64]) -> PageTable {
 }
 
 test "adjacent pages with adjacent frames need no node, wherever they start" {
-  numbers = each(Order.rising, Order.falling).arrange(numbers_below(5000).map(n => n + 777))
+  numbers = in_order(each(Order.rising, Order.falling), numbers_below(5000).map(n => n + 777))
   pages = mapping_in_step(numbers)
   expect pages.arena_bytes() == 0
   for number in numbers {
@@ -167,7 +153,7 @@ test "a hole turns a run into a list, and the rest of its pages keep their frame
 }
 
 test "adjacent pages with other frames make one list, wherever they start" {
-  numbers = each(Order.rising, Order.falling).arrange(numbers_below(1000).map(n => n + 777))
+  numbers = in_order(each(Order.rising, Order.falling), numbers_below(1000).map(n => n + 777))
   var pages = PageTable.new()
   for number in numbers { pages.map(number * 4096, number * 8192) }
   expect pages.root.is_list() and audit.slots(pages.root) == 1024
@@ -210,7 +196,7 @@ test "a region that grows past its node widens it only if that's half full" {
 
 test "pages at every power of two don't give a dense region a level for each" {
   var pages = mapping(numbers_below(4096))
-  for number in each(Order.all).arrange(List.filled_by(40, n => u64(1) << (12 + n))) {
+  for number in in_order(each(Order.all), List.filled_by(40, n => u64(1) << (12 + n))) {
     pages.map(number * 4096, 0)
   }
 
@@ -242,7 +228,7 @@ test "scattered pages are found in under two steps on average" {
 }
 
 test "pages at every power of four are the worst case for the rule on widening" {
-  pages = mapping(each(Order.all).arrange(List.filled_by(26, n => u64(1) << (2 * n)) + [0]))
+  pages = mapping(in_order(each(Order.all), List.filled_by(26, n => u64(1) << (2 * n)) + [0]))
   expect pages.walk_length(0) == 26
 }
 
@@ -463,7 +449,7 @@ test "stretches of adjacent pages agree with the model" (seed: u64, frames: Fram
       first = rng.below(room)
       numbers = List.filled_by(rng.between(1, 1 << rng.below(7)), n => u64(first + n))
       is_mapping = rng.chance(map_chance)
-      for number in Order.all[rng.below(3)].arrange(numbers) {
+      for number in in_order(any_order(edit rng), numbers) {
         page = base +% number * 4096
         if is_mapping { twins.map(page) } else { twins.unmap(page) }
       }
@@ -496,13 +482,6 @@ test "the emptiest lists under the emptiest nodes stay within the bound" {
     twins.compare_repacked()
     twins.unmap(start)
   }
-}
-
-// Puts each bit of a number four places from the next.
-fn spread_out(n: Int) -> u64 {
-  var spread: u64 = 0
-  for bit in 0..6 { spread |= u64((n >> bit) & 1) << (4 * bit + 3) }
-  spread
 }
 
 // A list may have moved or been stretched, and still be the same one.
@@ -548,7 +527,7 @@ test "nodes and lists over long leaves are at least half full too" (seed: u64, f
       first = rng.below(room)
       numbers = List.filled_by(rng.between(1, 1 << rng.below(7)), n => u64(first + n))
       is_mapping = rng.chance(map_chance)
-      for number in Order.all[rng.below(3)].arrange(numbers) {
+      for number in in_order(any_order(edit rng), numbers) {
         twins.change(base +% number * 4096, is_mapping, edit before)
       }
     }
@@ -561,7 +540,7 @@ fn extent(page: u64, frame: u64, count: u64) -> Extent { Extent { page, frame, c
 fn five_single_pages() -> PageTable {
   frame_numbers: [u64; 7] = [0, 8, 9, 0xa, 0x20, 0, 0x22]
   var pages = PageTable.new()
-  for number in each(Order.all).arrange([1, 2, 3, 4, 6]) {
+  for number in in_order(each(Order.all), [1, 2, 3, 4, 6]) {
     pages.map(number * 4096, frame_numbers[Int(number)] * 4096)
   }
 
@@ -798,8 +777,9 @@ test "a node that narrows for a large range leaves a cooling one beneath it whol
 test "a large range is one run again once its guard pages are put back" {
   var pages = one_range(1 << 33, (1 << 21) - 5), rng = random.new(1)
   guard_count: u64 = each(1, 5, 100)
-  offsets = Order.shuffled.arrange(
-    List.filled_by(each(1, 300), n => u64(n * 6000 + rng.below(5000)) * 4096)
+  offsets = in_order(
+    Order.shuffled,
+    List.filled_by(each(1, 300), n => u64(n * 6000 + rng.below(5000)) * 4096),
   )
   for offset in offsets { _ = pages.unmap_range((1 << 33) + offset, guard_count) }
   for offset in offsets {

@@ -1,12 +1,11 @@
 // Limits the walks in tables that have a large crowd of objects, and then gain a smaller number
 // around it. Each table is compared with one that was given the same pages in a random order.
 import pagetable { PageTable, page_size }
-import random { Rng }
+import random
+import ./support/order { Order, any_order }
 
 const table_count = 60
 const max_extra_steps = 3.0
-
-type Order = rising | falling | shuffled
 
 fn main() {
   for seed in 0..table_count {
@@ -19,27 +18,14 @@ fn main() {
 
     reach = 1 << rng.between(gap_bits + 19, 52)
     others = List.filled_by(1 << rng.between(4, 14), _ => first ^ u64(rng.below(reach)))
-    numbers = in_any_order(crowd, edit rng) + in_any_order(others, edit rng)
+    numbers =
+      any_order(edit rng).arrange(crowd, edit rng) + any_order(edit rng).arrange(others, edit rng)
 
     extra_steps = mean_walk(numbers) - mean_walk(Order.shuffled.arrange(numbers, edit rng))
     if extra_steps > max_extra_steps {
       panic("with seed {seed}, walks take {extra_steps} more steps than they need to")
     }
   }
-}
-
-fn in_any_order(take numbers: List<u64>, edit rng: Rng) -> List<u64> {
-  Order.all[rng.below(Order.all.size)].arrange(numbers, edit rng)
-}
-
-fn Order.arrange(self, take numbers: List<u64>, edit rng: Rng) -> List<u64> {
-  match self {
-    :rising => numbers.sort()
-    :falling => numbers.sort_with((a, b) => a > b)
-    :shuffled => rng.shuffle(edit numbers)
-  }
-
-  numbers
 }
 
 // Maps the pages with these numbers in turn, and returns the mean length of their walks.

@@ -1,7 +1,9 @@
 // Runs a million pages of each layout through the built package, which is too many for a plain
 // test.
-import pagetable { PageTable, page_size }
+import pagetable { PageTable }
 import ../bench/layouts { Layout }
+import ./support/limits { check_bound }
+import ./support/places { address_of }
 
 const page_count = 1_000_000
 
@@ -27,34 +29,34 @@ fn fill_and_drain(layout: Layout) {
   var pages = PageTable.new()
   addresses = layout.pages(page_count)
   for n, page in addresses {
-    pages.map(page, frame(n))
-    check_space(pages)
+    pages.map(page, address_of(n))
+    check_bound(pages)
   }
 
   for n, page in addresses {
-    if pages.translate(page + 1) != frame(n) + 1 { panic("{layout.name} lost page {n}") }
+    if pages.translate(page + 1) != address_of(n) + 1 { panic("{layout.name} lost page {n}") }
     if pages.walk_length(page) > longest_walk(layout) { panic("{layout.name} has a long walk") }
   }
 
   for n, page in addresses {
-    if pages.unmap(page) != frame(n) { panic("{layout.name} lost page {n} as it drained") }
+    if pages.unmap(page) != address_of(n) { panic("{layout.name} lost page {n} as it drained") }
     if pages.translate(page) is not none { panic("{layout.name} kept page {n}") }
-    check_space(pages)
+    check_bound(pages)
   }
 }
 
 // If each round rebuilt the region, this would take hours, and not a second. A stride of 1 makes
 // the region a run, and any other makes it a list.
 fn tease_a_dense_region(frame_stride: Int, stray_numbers: [Int]) {
-  strays = stray_numbers.map(n => frame(n))
+  strays = stray_numbers.map(n => address_of(n))
   var pages = PageTable.new()
-  for n in 0..1 << 20 { pages.map(frame(n), frame(n * frame_stride)) }
+  for n in 0..1 << 20 { pages.map(address_of(n), address_of(n * frame_stride)) }
 
   start = Clock.monotonic()
   for _ in 0..200_000 {
     for page in strays { pages.map(page, page) }
     for page in strays { _ = pages.unmap(page) }
-    check_space(pages)
+    check_bound(pages)
     if Clock.monotonic() - start > 120s { panic("the table is spending its time resizing") }
   }
 }
@@ -63,19 +65,13 @@ fn tease_a_dense_region(frame_stride: Int, stray_numbers: [Int]) {
 fn outgrow_a_leaf(frame_stride: Int) {
   count = (1 << 22) + 1000
   var pages = PageTable.new()
-  for n in 0..count { pages.map(frame(n + 77), frame(n * frame_stride)) }
+  for n in 0..count { pages.map(address_of(n + 77), address_of(n * frame_stride)) }
   for n in 0..count {
-    if pages.walk_length(frame(n + 77)) > 2 { panic("a huge region has a long walk") }
-    if pages.unmap(frame(n + 77)) != frame(n * frame_stride) {
+    if pages.walk_length(address_of(n + 77)) > 2 { panic("a huge region has a long walk") }
+    if pages.unmap(address_of(n + 77)) != address_of(n * frame_stride) {
       panic("a huge region lost page {n}")
     }
 
-    check_space(pages)
+    check_bound(pages)
   }
-}
-
-fn frame(n: Int) -> u64 { u64(n) * page_size }
-
-fn check_space(pages: PageTable) {
-  if pages.arena_bytes() > 128 * pages.page_count { panic("the arena is too large") }
 }

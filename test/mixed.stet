@@ -2,6 +2,7 @@
 // filled, after churn, and when most of the objects have gone.
 import pagetable { PageTable, page_size }
 import random
+import ./support/order { Order }
 
 const heap = Object { start: 0x7f3a_9c5e_7000, pages: 1 << 18 }
 const object_count = 200_000
@@ -22,8 +23,6 @@ table Frames | mean_walk: F64 {
   in_step    | 2.0
   scattered  | 2.75
 }
-
-type Order = rising | falling | shuffled
 
 fn main() {
   for spread in Spread.all {
@@ -69,13 +68,7 @@ fn Space.live(edit self) {
 }
 
 fn Space.map_heap(edit self) {
-  var pages = List.filled_by(heap.pages, n => heap.page(n))
-  match @order {
-    :rising => {}
-    :falling => pages.reverse()
-    :shuffled => @rng.shuffle(edit pages)
-  }
-
+  pages = @order.arrange(List.filled_by(heap.pages, n => heap.page(n)), edit @rng)
   for page in pages { @map(page) }
 }
 

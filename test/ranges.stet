@@ -1,10 +1,8 @@
 // Limits the space, the walks and the time that large ranges take, through the built package.
 import pagetable { Extent, PageTable, page_size }
 import random { Rng }
-
-pub const all_pages: u64 = 1 << 52
-pub const tib = Extent { page: 0x7f12_3456_7000, frame: 0x1000, count: 1 << 28 }
-pub const heap_start: u64 = 0x100_0000_0000
+import ./support/limits { check_space, within_time }
+import ./support/places { all_pages, heap_start, move_whole, tib }
 
 fn main() {
   for guard_count in [1, 3] {
@@ -183,10 +181,10 @@ fn move_two_tib() {
   var pages = PageTable.new()
   pages.map_range(0x100_0000_0000, 1 << 28, 0)
   pages.map_range(0x200_0000_0000, 1 << 28, 0x100_0000_0000)
-  move(edit pages, 0x100_0000_0000, 1 << 29, tib.page)
+  move_whole(edit pages, 0x100_0000_0000, 1 << 29, tib.page)
   within_time("moving up a page at a time", 10s, () => {
     for n in 0..u64(1000) {
-      move(edit pages, tib.page + n * page_size, 1 << 29, tib.page + (n + 1) * page_size)
+      move_whole(edit pages, tib.page + n * page_size, 1 << 29, tib.page + (n + 1) * page_size)
       check_space(pages, 1_000_000)
     }
   })
@@ -204,11 +202,6 @@ fn move_with_guard_pages() {
   check_space(pages, 2_000_000)
 }
 
-// Moves a range that has no holes.
-pub fn move(edit pages: PageTable, start: u64, count: u64, new_start: u64) {
-  if pages.move_range(start, count, new_start) != count { panic("a move miscounted its pages") }
-}
-
 fn remap(edit pages: PageTable, range: Extent) {
   for _ in 0..10_000 {
     if pages.unmap_range(range.page, range.count) != [range] { panic("the range wasn't whole") }
@@ -219,17 +212,4 @@ fn remap(edit pages: PageTable, range: Extent) {
 
 fn map(edit pages: PageTable, range: Extent) {
   pages.map_range(range.page, range.count, range.frame)
-}
-
-pub fn check_space(pages: PageTable, limit: Int) {
-  if pages.arena_bytes() > limit {
-    panic("the arena takes {pages.arena_bytes()} bytes, and not {limit}")
-  }
-}
-
-pub fn within_time<E>(task: Str, limit: Duration, work: fn() fails E) fails E {
-  start = Clock.monotonic()
-  work()
-  taken = Clock.monotonic() - start
-  if taken > limit { panic("{task} took {taken}") }
 }

@@ -1,4 +1,5 @@
 import random
+import ../tests/numbers { spread_out }
 import ./audit
 import ./model { everywhere }
 
@@ -75,13 +76,6 @@ test "pages in pairs take two slots for each pair, and four for each node above"
   // Of the 63 nodes, 32 are over two leaves, and 15 are over enough to need a cooldown and a
   // header.
   expect arena.bytes() == 16 * (2 * 32 + 4 * 31 + 15)
-}
-
-// Puts each bit of a number four places from the next.
-fn spread_out(n: Int) -> u64 {
-  var spread: u64 = 0
-  for bit in 0..6 { spread |= u64((n >> bit) & 1) << (4 * bit + 3) }
-  spread
 }
 
 fn solid_run(first: Int, end: Int) -> Entry {

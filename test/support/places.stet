@@ -1,0 +1,14 @@
+// The addresses and ranges that several scripts use.
+import pagetable { Extent, PageTable, page_size }
+
+pub const all_pages: u64 = 1 << 52
+pub const tib = Extent { page: 0x7f12_3456_7000, frame: 0x1000, count: 1 << 28 }
+pub const heap_start: u64 = 0x100_0000_0000
+
+// Returns the first address of the page or the frame with this number.
+pub fn address_of(number: Int) -> u64 { u64(number) * page_size }
+
+// Moves a range that has no holes.
+pub fn move_whole(edit pages: PageTable, start: u64, count: u64, new_start: u64) {
+  if pages.move_range(start, count, new_start) != count { panic("a move miscounted its pages") }
+}
