@@ -1,11 +1,12 @@
 import random
 import ./test/support/order { Order, any_order }
-import ./tests/numbers { in_order, numbers_below, spread_out }
+import ./test/support/places { all_pages, last_page, tib_pages, tib_start }
+import ./tests/models/answers { extent, try_to_map, try_to_move }
+import ./tests/models/ranges as extent_model { Ranges }
+import ./tests/models/twins { Call, Frames, Twins }
+import ./tests/numbers { Neighborhood, in_order, numbers_below, spread_out }
 import ./tree/audit
 import ./tree/node
-
-const last_page: u64 = 0xffff_ffff_ffff_f000
-const all_pages: u64 = 1 << 52
 
 test "an empty table faults everywhere" (address: u64) {
   expect PageTable.new().translate(address) is none
@@ -156,7 +157,7 @@ test "adjacent pages with other frames make one list, wherever they start" {
   numbers = in_order(each(Order.rising, Order.falling), numbers_below(1000).map(n => n + 777))
   var pages = PageTable.new()
   for number in numbers { pages.map(number * 4096, number * 8192) }
-  expect root_of(pages).is_list() and root_slots(pages) == 1024
+  expect pages.root.is_list() and root_slots(pages) == 1024
   for number in numbers {
     expect pages.translate(number * 4096 + 5) == number * 8192 + 5
   }
@@ -168,12 +169,12 @@ test "adjacent pages with other frames make one list, wherever they start" {
 test "a list takes four bytes a slot until it's given a high frame" {
   var pages = PageTable.new()
   for number in numbers_below(8) { pages.map(number * 4096, (1 << 44) - 8192) }
-  expect root_of(pages).is_packed()
+  expect pages.root.is_packed()
 
   high = each(u64(1 << 44) - 4096, last_page)
   _ = pages.unmap(3 * 4096)
   pages.map(3 * 4096, high)
-  expect not root_of(pages).is_packed()
+  expect not pages.root.is_packed()
   for number in numbers_below(8) {
     expect pages.translate(number * 4096) == if number == 3 { high } else { (1 << 44) - 8192 }
   }
@@ -299,86 +300,11 @@ test "a stray page can't keep a large leaf splitting and merging" {
   for _ in 0..512 {
     for number in [2048, 6144] { pages.map(u64(number) * 4096, u64(number) * 4096) }
     for number in [6144, 2048] { _ = pages.unmap(u64(number) * 4096) }
-    if not root_of(pages).is_node() { merges += 1 }
+    if not pages.root.is_node() { merges += 1 }
   }
 
   // Each map and unmap pays for merging four pages.
   expect 0 < merges <= 4 * (2048 + 512 * 4) / 2048
-}
-
-// How frames are chosen. In step with the pages, they make runs whatever order the pages come in.
-type Frames = all_zero | in_turn | in_step | in_step_mostly | scattered | around_16_tib
-
-// A table beside the plainest model of one: a Map from each page to its frame.
-type Twins {
-  frames: Frames,
-  pages: PageTable = PageTable.new(),
-  model: Map<u64, u64> = Map(),
-  turn: u64 = 0,
-}
-
-fn Twins.frame_for(edit self, page: u64) -> u64 {
-  @turn += 1
-  match @frames {
-    :all_zero => 0
-    :in_turn => @turn * 4096
-    :in_step => page -% 0x5000  // Frames pass the end of their space, where pages don't.
-    :in_step_mostly => if @turn % 16 == 0 { 0 } else { page }
-    :scattered => (@turn *% 0x9e37_79b9_7f4a_7c15) & last_page
-    :around_16_tib => (1 << 44) - (@turn * 7 % 23) * 4096  // A few are too high to be packed.
-  }
-}
-
-fn Twins.map(edit self, page: u64) {
-  frame = @frame_for(page)
-  if @model.has(page) {
-    expect @pages.map(page, frame) fails :already_mapped(_)
-  } else {
-    @pages.map(page, frame)
-    @model[page] = frame
-  }
-
-  @compare_at(page)
-}
-
-fn Twins.unmap(edit self, page: u64) {
-  expect @pages.unmap(page) == @model.swap_remove(page)
-  @compare_at(page)
-}
-
-fn Twins.compare_at(self, address: u64) {
-  offset = address % 4096
-  expect @pages.translate(address) == @model.get(address - offset).map(frame => frame + offset)
-  expect @pages.page_count == @model.size
-  expect @pages.arena_bytes() <= 128 * @model.size
-}
-
-fn Twins.compare_pages(self) {
-  expect audit.check(@pages.arena, root_of(@pages)).pages == @model.size
-  for page, _ in @model { @compare_at(page + 0xfff) }
-}
-
-// The gap between this and the bound is what keeps repacking rare.
-fn Twins.compare_repacked(self) {
-  var repacked = copy self
-  repack_now(edit repacked.pages)
-  expect repacked.pages.arena_bytes() < max(80 * @model.size, 1)
-  repacked.compare_pages()
-}
-
-// Tries every address that's one bit away from a mapped page.
-fn Twins.compare_near_misses(self) {
-  for page, _ in @model {
-    for bit in 0..64 { @compare_at(page ^ (1 << bit)) }
-  }
-}
-
-// There are only a few neighborhoods, so that runs often overlap.
-table Neighborhood | start: u64 {
-  bottom           | 0
-  astride_a_gib    | 0x3fff_0000
-  astride_the_half | 0x7fff_ffff_ffff_8000
-  top              | 0xffff_ffff_fffc_0000
 }
 
 type StrideBit = Int where 12 <= it < 64
@@ -483,9 +409,9 @@ fn is_same_list(earlier: Entry, later: Entry) -> Bool {
 }
 
 // Maps or unmaps a page, and expects each node or list that's new to be at least half full.
-fn Twins.change(edit self, page: u64, is_mapping: Bool, edit before: audit.Totals) {
-  if is_mapping { @map(page) } else { @unmap(page) }
-  expect_new_parts_half_full(@pages, edit before)
+fn change(edit twins: Twins, page: u64, is_mapping: Bool, edit before: audit.Totals) {
+  if is_mapping { twins.map(page) } else { twins.unmap(page) }
+  expect_new_parts_half_full(twins.pages, edit before)
 }
 
 fn expect_new_parts_half_full(pages: PageTable, edit before: audit.Totals) {
@@ -505,7 +431,7 @@ test "every node or list that a call makes or resizes is at least half full" (se
   for map_chance in [0.9, 0.1] {
     for _ in 0..150 {
       page = u64(rng.below(1 << rng.between(1, 8))) << stride_bit
-      twins.change(page, rng.chance(map_chance), edit before)
+      change(edit twins, page, rng.chance(map_chance), edit before)
     }
   }
 }
@@ -521,13 +447,11 @@ test "nodes and lists over long leaves are at least half full too" (seed: u64, f
       numbers = List.filled_by(rng.between(1, 1 << rng.below(7)), n => u64(first + n))
       is_mapping = rng.chance(map_chance)
       for number in in_order(any_order(edit rng), numbers) {
-        twins.change(base +% number * 4096, is_mapping, edit before)
+        change(edit twins, base +% number * 4096, is_mapping, edit before)
       }
     }
   }
 }
-
-fn extent(page: u64, frame: u64, count: u64) -> Extent { Extent { page, frame, count } }
 
 // It tries each order.
 fn five_single_pages() -> PageTable {
@@ -647,9 +571,6 @@ test "range calls pass over a large hole in a list or a node, but not a page ins
   expect pages.translate(page) is none
 }
 
-const tib_start: u64 = 0x7f12_3456_7000
-const tib_pages: u64 = 1 << 28
-
 fn one_range(start: u64, count: u64) -> PageTable {
   var pages = PageTable.new()
   pages.map_range(start, count, 0x1000)
@@ -764,7 +685,7 @@ test "a large range is one run again once its guard pages are put back" {
     pages.map_range((1 << 33) + offset, guard_count, 0x1000 + offset)
   }
 
-  expect root_of(pages) == root_of(one_range(1 << 33, (1 << 21) - 5))
+  expect pages.root == one_range(1 << 33, (1 << 21) - 5).root
 }
 
 test "a large range is one run again once its neighbors have gone" {
@@ -774,7 +695,7 @@ test "a large range is one run again once its neighbors have gone" {
   )
   for page in neighbors { pages.map(page, 0) }
   for page in neighbors { _ = pages.unmap(page) }
-  expect root_of(pages) == root_of(one_range(1 << 32, 1 << 19))
+  expect pages.root == one_range(1 << 32, 1 << 19).root
 }
 
 test "a large range that comes and goes can't keep the crowds beside it resizing" {
@@ -1002,116 +923,6 @@ test "a few pages of a large range can move into a list without splitting it" {
   expect audited(pages).lists.map(((_, fill)) => fill.occupied) == [4096]
 }
 
-// Lists a range of the model, a page at a time.
-fn Twins.extents_in(self, start: u64, count: u64) -> List<Extent> {
-  var listed = List<Extent>()
-  for page in @model.keys().filter(key => is_within(key, start, count)).sorted() {
-    append_extent(edit listed, extent(page, @model[page], 1))
-  }
-
-  listed
-}
-
-fn append_extent(edit listed: List<Extent>, next: Extent) {
-  if listed.last() is some(last)
-      and next.page / 4096 == last.page / 4096 + last.count
-      and next.frame / 4096 == last.frame / 4096 + last.count {
-    listed[listed.size - 1].count += next.count
-  } else {
-    listed.push(next)
-  }
-}
-
-// Searches a range of the model, a page at a time.
-fn Twins.gap_in(self, start: u64, count: u64, gap_count: u64) -> u64? {
-  if gap_count == 0 { return start }
-  var free: u64 = 0
-  for n in 0..count {
-    free = if @model.has(start + n * 4096) { 0 } else { free + 1 }
-    if free == gap_count { return start + (n + 1 - free) * 4096 }
-  }
-
-  none
-}
-
-fn try_to_map(edit pages: PageTable, range: Extent) -> Refusal? {
-  pages.map_range(range.page, range.count, range.frame) catch refusal { return refusal }
-  none
-}
-
-fn Twins.map_range(edit self, start: u64, count: u64) {
-  frame = @frame_for(start)
-  refusal: Refusal? = if frame / 4096 + count > all_pages {
-    :too_long(start)
-  } else {
-    @extents_in(start, count).first().map(lowest => Refusal.already_mapped(lowest.page))
-  }
-
-  expect try_to_map(edit @pages, extent(start, frame, count)) == refusal
-  if refusal is not none { return }
-  for n in 0..count { @model[start + n * 4096] = frame + n * 4096 }
-}
-
-fn Twins.unmap_range(edit self, start: u64, count: u64) {
-  expect @pages.unmap_range(start, count) == @extents_in(start, count)
-  gone = @model.keys().filter(page => is_within(page, start, count))
-  for page in gone { _ = @model.swap_remove(page) }
-  for page in gone { @compare_at(page) }
-}
-
-fn try_to_move(edit pages: PageTable, start: u64, count: u64, new_start: u64) -> Outcome {
-  :moved(pages.move_range(start, count, new_start) catch refusal { return :refused(refusal) })
-}
-
-type Outcome = moved(u64) | refused(Refusal)
-
-// Moves a range of the model, a page at a time.
-fn Twins.move_range(edit self, start: u64, count: u64, new_start: u64) {
-  outcome = try_to_move(edit @pages, start, count, new_start)
-  if new_start / 4096 + count > all_pages {
-    expect outcome == :refused(:too_long(start))
-    return
-  }
-
-  moving = @model.keys().filter(page => is_within(page, start, count)).sorted()
-  var after = copy @model
-  for page in moving { _ = after.swap_remove(page) }
-  if after.keys().filter(page => is_within(page, new_start, count)).min() is some(lowest) {
-    expect outcome == :refused(:already_mapped(lowest))
-    return
-  }
-
-  for page in moving { after[new_start + (page - start)] = @model[page] }
-  expect outcome == :moved(u64(moving.size))
-  @model = after
-  for page in moving { @compare_at(page) }
-}
-
-fn is_within(page: u64, start: u64, count: u64) -> Bool {
-  page >= start and (page - start) / 4096 < count
-}
-
-type Call = map_singly | unmap_singly | map_range | unmap_range | list_range | find_gap
-
-fn Twins.call(edit self, call: Call, start: u64, count: u64) {
-  match call {
-    :map_singly => for n in 0..count { @map(start + n * 4096) }
-    :unmap_singly => for n in 0..count { @unmap(start + n * 4096) }
-    :map_range => @map_range(start, count)
-    :unmap_range => @unmap_range(start, count)
-    :list_range => expect @pages.list_range(start, count) == @extents_in(start, count)
-    :find_gap => for gap_count in [0, 1, 2, 7, count / 2, count] {
-      expect @pages.find_gap(start, count, gap_count) == @gap_in(start, count, gap_count)
-    }
-  }
-}
-
-// Returns a range of up to 256 pages, which starts within 2^reach pages of a neighborhood.
-fn Neighborhood.any_range(self, reach: Int, edit rng: random.Rng) -> (u64, u64) {
-  start = @start +% u64(rng.between(-(1 << reach), 1 << reach) + (1 << 52)) *% 4096
-  (start, min(u64(rng.between(0, 1 << rng.below(9))), all_pages - start / 4096))
-}
-
 test "range calls and single ones agree with the model" (
   seed: u64,
   frames: Frames,
@@ -1157,54 +968,6 @@ test "moves among other calls agree with the model" (
   twins.compare_repacked()
 }
 
-// A Map can't hold ranges of up to 1 TiB, so their model is what's left of each, in order.
-type Ranges { kept: List<Extent> = [] }
-
-fn end_of(stretch: Extent) -> u64 { stretch.page / 4096 + stretch.count }
-
-// Returns what lies among the pages numbered from `first` up to `end`.
-fn Ranges.between(self, first: u64, end: u64) -> List<Extent> {
-  var listed = List<Extent>()
-  for range in @kept {
-    low = max(first, range.page / 4096)
-    high = min(end, end_of(range))
-    if low < high {
-      append_extent(
-        edit listed,
-        extent(low * 4096, range.frame + (low * 4096 - range.page), high - low),
-      )
-    }
-  }
-
-  listed
-}
-
-fn Ranges.replace(edit self, first: u64, end: u64, middle: List<Extent>) {
-  @kept = @between(0, first) + middle + @between(end, all_pages)
-}
-
-// Returns a range of any size, which often starts or ends at or near the edge of an earlier one.
-fn Ranges.any_range(self, edit rng: random.Rng) -> (u64, u64) {
-  edges = @kept.map(range => range.page / 4096)
-    + @kept.map(end_of)
-    + [Neighborhood.all[rng.below(4)].start / 4096]
-  count = rng.between(1, 1 << rng.between(0, 28))
-  reach = if rng.chance(0.4) { 0 } else { 1 << rng.below(30) }
-  near = Int(edges[rng.below(edges.size)]) + rng.between(-reach, reach) - count * rng.below(2)
-  first = near.clamp(0, Int(all_pages) - count)
-  (u64(first), u64(first + count))
-}
-
-fn Ranges.compare(self, pages: PageTable) {
-  expect pages.list_range(0, all_pages) == @between(0, all_pages)
-  expect pages.page_count == @kept.sum(range => range.count)
-  for range in @kept {
-    last = range.count * 4096 - 1
-    expect pages.translate(range.page) == range.frame
-    expect pages.translate(range.page + last) == range.frame + last
-  }
-}
-
 test "ranges of every size agree with their model, stay small, and make half-full nodes" (
   seed: u64,
 ) {
@@ -1227,24 +990,6 @@ test "ranges of every size agree with their model, stay small, and make half-ful
     expect_new_parts_half_full(pages, edit before)
     expect pages.arena_bytes() <= 32_000 * call
   }
-}
-
-// Moves the pages numbered from `first` up to `end`, and returns what the table should.
-fn Ranges.move(edit self, first: u64, end: u64, new_first: u64) -> Outcome {
-  moving = @between(first, end)
-  var after = copy self
-  after.replace(first, end, [])
-  if after.between(new_first, new_first + (end - first)).first() is some(lowest) {
-    return :refused(:already_mapped(lowest.page))
-  }
-
-  for range in moving {
-    moved = Extent { ..range, page: new_first * 4096 + (range.page - first * 4096) }
-    after.replace(moved.page / 4096, end_of(moved), [moved])
-  }
-
-  @kept = after.kept
-  :moved(moving.sum(range => range.count))
 }
 
 test "moves of every size agree with their model, stay small, and make half-full nodes" (
@@ -1277,7 +1022,6 @@ pub fn is_laid_out_as(pages: PageTable, other: PageTable) -> Bool {
   pages.arena == other.arena and pages.root == other.root and pages.page_count == other.page_count
 }
 
-pub fn root_of(pages: PageTable) -> Entry { pages.root }
 pub fn root_slots(pages: PageTable) -> Int { audit.slots(pages.root) }
 
 pub fn root_child(pages: PageTable, slot: Int) -> Entry {

@@ -1,8 +1,8 @@
 // Limits the time of a few pages that come and go, in tables that also hold large ranges.
 import pagetable { PageTable, page_size }
 import random { Rng }
+import ../support/places { tib_pages, tib_start }
 
-const start: u64 = 0x7f12_3456_7000
 const time_per_call = 16us
 
 fn main() {
@@ -41,9 +41,9 @@ fn try_any_ranges(edit rng: Rng) {
 
 fn guarded_range() -> PageTable {
   var pages = PageTable.new()
-  pages.map_range(start, 1 << 28, 0)
+  pages.map_range(tib_start, tib_pages, 0)
   for n in 1..=100 { _ = pages.unmap(page_at(n * 2_500_000)) }
-  if pages.page_count != (1 << 28) - 100 { panic("the range has the wrong number of pages") }
+  if pages.page_count != tib_pages - 100 { panic("the range has the wrong number of pages") }
   pages
 }
 
@@ -53,7 +53,7 @@ fn row_of_ranges() -> PageTable {
   pages
 }
 
-fn page_at(number: Int) -> u64 { start + u64(number) * page_size }
+fn page_at(number: Int) -> u64 { tib_start + u64(number) * page_size }
 
 fn far_page(edit rng: Rng) -> u64 { u64(rng.between(1 << 40, (1 << 52) - 1)) * page_size }
 
