@@ -1,468 +1,13 @@
 import random
-import ./test/support/order { Order, any_order }
+import ./test/support/order { Order }
 import ./test/support/places { all_pages, last_page, tib_pages, tib_start }
 import ./tests/models/answers { extent, try_to_map, try_to_move }
 import ./tests/models/ranges as extent_model { Ranges }
 import ./tests/models/twins { Call, Frames, Twins }
-import ./tests/numbers { Neighborhood, in_order, numbers_below, spread_out }
+import ./tests/numbers { Neighborhood, in_order, numbers_below }
+import ./tests/tables { Allowance, five_single_pages, mapping, one_range }
 import ./tree/audit
 import ./tree/node
-
-test "an empty table faults everywhere" (address: u64) {
-  expect PageTable.new().translate(address) is none
-}
-
-test "an address keeps its offset in the page" {
-  var pages = PageTable.new()
-  pages.map(0x7f00_0000_1000, 0x5000)
-  expect pages.translate(0x7f00_0000_1abc) == 0x5abc
-  expect pages.translate(0x7f00_0000_0fff) is none and pages.translate(0x7f00_0000_2000) is none
-}
-
-test "both ends of both address spaces can be mapped" {
-  var pages = PageTable.new()
-  pages.map(0, last_page)
-  pages.map(last_page, 0)
-  expect pages.translate(0xfff) == u64.max_value() and pages.translate(last_page) == 0
-}
-
-test "an unmapped page faults, and can be mapped again" {
-  var pages = PageTable.new()
-  pages.map(0x1000, 0x5000)
-  pages.map(0x2000, 0x6000)
-  expect pages.unmap(0x1000) == 0x5000
-  expect pages.translate(0x1000) is none and pages.translate(0x2000) == 0x6000
-  pages.map(0x1000, 0x7000)
-  expect pages.translate(0x1000) == 0x7000 and pages.page_count == 2
-}
-
-test "a refused call changes nothing" {
-  var pages = PageTable.new()
-  pages.map(0x1000, 0x5000)
-  pages.map(0x2000, 0x6000)
-  before = copy pages
-  expect pages.map(0x1000, 0x7000) fails :already_mapped(0x1000)
-  expect pages.map(0x3001, 0x7000) fails :misaligned(0x3001)
-  expect pages.map(0x3000, 0x7800) fails :misaligned(0x7800)
-  expect pages.map(0x3001, 0x7800) fails :misaligned(0x3001)
-  expect pages.unmap(0x1001) fails :misaligned(0x1001)
-  expect pages.unmap(0x3000) is none
-  expect is_laid_out_as(pages, before)
-}
-
-test "a refusal names the address" {
-  expect "{Refusal.misaligned(0x3001)}" == "0x3001 isn't the start of a page"
-  expect "{Refusal.too_long(0x3000)}" == "the range at 0x3000 is too long"
-  expect "{Refusal.already_mapped(0xa000)}" == "the page at 0xa000 is already mapped"
-}
-
-test "two pages are told apart by any one bit, and every other bit faults" {
-  first: u64 = 0x1234_5678_9abc_d000
-  second = first ^ (1 << each(12..64))
-  var pages = PageTable.new()
-  pages.map(first, 0x1000)
-  pages.map(second, 0x2000)
-  expect pages.translate(first) == 0x1000 and pages.translate(second) == 0x2000
-
-  for bit in 12..64 {
-    stray = first ^ (1 << bit)
-    if stray != second { expect pages.translate(stray) is none }
-  }
-}
-
-test "the arena shrinks as pages leave, however its free blocks are scattered" {
-  var pages = PageTable.new(), rng = random.new(1)
-  addresses = List.filled_by(2000, _ => rng.next() & last_page)
-  for page in addresses { pages.map(page, 0) }
-  for page in addresses {
-    _ = pages.unmap(page)
-    expect pages.arena_bytes() <= 128 * pages.page_count
-  }
-
-  expect pages.arena_bytes() == 0
-}
-
-// A table that's out of allowance makes no lists, and its nodes have to follow the same rules.
-type Allowance = usual | used_up
-
-fn Allowance.table(self) -> PageTable {
-  var pages = PageTable.new()
-  if self == :used_up { set_allowance(edit pages, -(1 << 40)) }
-  pages
-}
-
-// Maps every page to frame 0, so there are no runs. It tries both allowances.
-fn mapping(page_numbers: [u64]) -> PageTable {
-  var pages = each(Allowance.all).table()
-  for number in page_numbers { pages.map(number * 4096, 0) }
-  pages
-}
-
-test "a node widens with the page that would leave the wider one half full" {
-  var pages = mapping([0, 4, 6])
-  expect root_slots(pages) == 4
-  pages.map(1 * 4096, 0)
-  expect root_slots(pages) == 8
-}
-
-test "a child with an empty half doesn't pass for two" {
-  // 0 and 3 make a node of four slots. When 3 has gone, 0 and 1 are both in its lower half.
-  var pages = mapping([0, 3, 1, 8])
-  _ = pages.unmap(3 * 4096)
-  pages.map(12 * 4096, 0)
-  expect root_slots(pages) == 4
-}
-
-test "a node narrows when it's down to a quarter full" {
-  var pages = mapping(numbers_below(64))
-  for number in reverse 17..64 { _ = pages.unmap(u64(number) * 4096) }
-  expect root_slots(pages) == 64
-  _ = pages.unmap(16 * 4096)
-  expect root_slots(pages) == 16
-}
-
-test "a dense region becomes one node, in whatever order it's mapped" {
-  pages = mapping(in_order(each(Order.all), numbers_below(4096)))
-  expect root_slots(pages) == 4096
-  for number in numbers_below(4096) { expect pages.walk_length(number * 4096) == 1 }
-}
-
-fn mapping_in_step(page_numbers: [u64]) -> PageTable {
-  var pages = PageTable.new()
-  for number in page_numbers { pages.map(number * 4096, number * 4096) }
-  pages
-}
-
-test "adjacent pages with adjacent frames need no node, wherever they start" {
-  numbers = in_order(each(Order.rising, Order.falling), numbers_below(5000).map(n => n + 777))
-  pages = mapping_in_step(numbers)
-  expect pages.arena_bytes() == 0
-  for number in numbers {
-    expect pages.translate(number * 4096 + 5) == number * 4096 + 5
-  }
-
-  expect pages.translate(777 * 4096 - 1) is none and pages.translate(5777 * 4096) is none
-}
-
-test "a hole turns a run into a list, and the rest of its pages keep their frames" {
-  var pages = mapping_in_step(numbers_below(1000))
-  expect pages.unmap(500 * 4096) == 500 * 4096
-  expect root_slots(pages) == 1024 and pages.translate(500 * 4096) is none
-  for number in numbers_below(1000) {
-    if number != 500 { expect pages.translate(number * 4096) == number * 4096 }
-  }
-}
-
-test "adjacent pages with other frames make one list, wherever they start" {
-  numbers = in_order(each(Order.rising, Order.falling), numbers_below(1000).map(n => n + 777))
-  var pages = PageTable.new()
-  for number in numbers { pages.map(number * 4096, number * 8192) }
-  expect pages.root.is_list() and root_slots(pages) == 1024
-  for number in numbers {
-    expect pages.translate(number * 4096 + 5) == number * 8192 + 5
-  }
-
-  // These share their slots with mapped pages.
-  expect pages.translate((777 + 1024) * 4096) is none and pages.translate(752 * 4096) is none
-}
-
-test "a list takes four bytes a slot until it's given a high frame" {
-  var pages = PageTable.new()
-  for number in numbers_below(8) { pages.map(number * 4096, (1 << 44) - 8192) }
-  expect pages.root.is_packed()
-
-  high = each(u64(1 << 44) - 4096, last_page)
-  _ = pages.unmap(3 * 4096)
-  pages.map(3 * 4096, high)
-  expect not pages.root.is_packed()
-  for number in numbers_below(8) {
-    expect pages.translate(number * 4096) == if number == 3 { high } else { (1 << 44) - 8192 }
-  }
-}
-
-test "a run doesn't go on past the end of either address space" {
-  var pages = PageTable.new()
-  pages.map(0x1000, last_page)
-  pages.map(0x2000, 0)
-  pages.map(last_page, 0x5000)
-  pages.map(0, 0x6000)
-  expect pages.translate(0x1fff) == u64.max_value() and pages.translate(0x2000) == 0
-  expect pages.translate(last_page) == 0x5000 and pages.translate(0) == 0x6000
-}
-
-test "a region that grows past its node widens it only if that's half full" {
-  expect root_slots(mapping(numbers_below(63) + [64])) == 128
-  expect root_slots(mapping(numbers_below(62) + [64])) < 128
-}
-
-test "pages at every power of two don't give a dense region a level for each" {
-  var pages = mapping(numbers_below(4096))
-  for number in in_order(each(Order.all), List.filled_by(40, n => u64(1) << (12 + n))) {
-    pages.map(number * 4096, 0)
-  }
-
-  expect pages.walk_length(0) <= 26
-}
-
-test "objects far from a crowd of others don't make its walks long" {
-  var rng = random.new(1)
-  crowd = numbers_below(1 << 14).map(n => n * 16)
-  pages = mapping(crowd + List.filled_by(1000, _ => rng.next() >> 12))
-  for number in crowd { expect pages.walk_length(number * 4096) <= 3 }
-}
-
-test "each neighborhood gets its own width" {
-  far: u64 = 1 << 40
-  var pages = mapping(numbers_below(256) + [far, far + 2, far + 3])
-  expect audit.slots(root_child(pages, 0)) == 256
-  expect audit.slots(root_child(pages, root_slots(pages) / 2)) == 4
-
-  for number in 8..256 { _ = pages.unmap(u64(number) * 4096) }
-  expect audit.slots(root_child(pages, 0)) == 8
-}
-
-test "scattered pages are found in under two steps on average" {
-  var rng = random.new(3)
-  numbers = List.filled_by(5000, _ => rng.next() >> 12)
-  pages = mapping(numbers)
-  expect numbers.sum(number => pages.walk_length(number * 4096)) < 2 * numbers.size
-}
-
-test "pages at every power of four are the worst case for the rule on widening" {
-  pages = mapping(in_order(each(Order.all), List.filled_by(26, n => u64(1) << (2 * n)) + [0]))
-  expect pages.walk_length(0) == 26
-}
-
-test "a walk stops at the guard that it misses" {
-  pages = mapping([0, 2, 1 << 40])
-  expect pages.walk_length(0) == 2
-  expect pages.walk_length(1 << 30) == 1 and pages.walk_length(1 << 60) == 0
-}
-
-test "a few pages that come and go can't keep a large table resizing" {
-  // With them, the root can widen into the dense node. Without them, it has to narrow again.
-  var pages = mapping(numbers_below(2048))
-  var repacks = 0
-  for _ in 0..512 {
-    for number in [4096, 6144, 5120] {
-      size = pages.arena_bytes()
-      pages.map(u64(number) * 4096, 0)
-      if pages.arena_bytes() < size { repacks += 1 }
-    }
-
-    for number in [5120, 6144, 4096] {
-      size = pages.arena_bytes()
-      _ = pages.unmap(u64(number) * 4096)
-      if pages.arena_bytes() < size { repacks += 1 }
-    }
-  }
-
-  expect 0 < repacks <= 512 * 6 / (2048 / 8) + 1
-}
-
-// Returns a table whose root has 8,192 slots and 512 changes to wait for, less the two it has seen.
-fn cooling_crowd() -> PageTable {
-  var pages = mapping_in_step(numbers_below(4096).map(n => n * 16))
-  repack_now(edit pages)
-  for _ in 0..2 { toggle(edit pages, 0) }
-  expect root_slots(pages) == 8192 and cooldown_above(pages, 0) == 510
-  pages
-}
-
-fn toggle(edit pages: PageTable, page: u64) {
-  if pages.unmap(page) is none { pages.map(page, page) }
-}
-
-test "a large node isn't rebuilt early, however the nodes above it change" (seed: u64) {
-  var rng = random.new(seed), pages = cooling_crowd()
-  reach = rng.between(1, 12)
-  strays =
-    List.filled_by(rng.between(1, 24), _ => u64(rng.between(1, 7)) << (28 + rng.below(reach)))
-  for _ in 0..400 {
-    toggle(edit pages, strays[rng.below(strays.size)])
-    expect cooldown_above(pages, 0) == 510
-  }
-
-  expect audited(pages).pages == pages.page_count
-}
-
-test "a node widens into a large one beneath it once its changes have paid for that" {
-  var pages = cooling_crowd()
-  for n in 4096..4096 + 400 { toggle(edit pages, u64(n) << 16) }
-  expect pages.walk_length(0) == 2
-  for n in 4096 + 400..4096 + 700 { toggle(edit pages, u64(n) << 16) }
-  expect pages.walk_length(0) == 1
-}
-
-test "a stray page can't keep a large leaf splitting and merging" {
-  var pages = mapping_in_step(numbers_below(2048))
-  var merges = 0
-  for _ in 0..512 {
-    for number in [2048, 6144] { pages.map(u64(number) * 4096, u64(number) * 4096) }
-    for number in [6144, 2048] { _ = pages.unmap(u64(number) * 4096) }
-    if not pages.root.is_node() { merges += 1 }
-  }
-
-  // Each map and unmap pays for merging four pages.
-  expect 0 < merges <= 4 * (2048 + 512 * 4) / 2048
-}
-
-type StrideBit = Int where 12 <= it < 64
-type RunSize = Int where 1 <= it <= 48
-data Run { place: Neighborhood, skip: RunSize, stride_bit: StrideBit, size: RunSize }
-
-// A run that passes the end of the address space goes on from 0.
-fn Run.pages(self) -> List<u64> {
-  first = @place.start + 4096 * u64(@skip - 1)
-  List.filled_by(@size, i => first +% (u64(i) <<% @stride_bit))
-}
-
-type Step = map(Run) | unmap(Run)
-type Steps = List<Step> where it.size <= 24
-
-test "runs of maps and unmaps agree with the model" (steps: Steps, frames: Frames) {
-  var twins = Twins { frames }
-  for step in steps {
-    match step {
-      :map(run) => for page in run.pages() { twins.map(page) }
-      :unmap(run) => for page in run.pages() { twins.unmap(page) }
-    }
-
-    twins.compare_pages()
-    twins.compare_repacked()
-  }
-
-  twins.compare_near_misses()
-}
-
-// Pages vary only in a few chosen bits, which gives both dense nodes and guards between them.
-test "a table agrees with the model as it fills, churns and drains" (seed: u64, frames: Frames) {
-  var rng = random.new(seed), twins = Twins { frames }, varying: u64 = 0
-  for _ in 0..3 {
-    varying |= u64((1 << rng.between(1, 4)) - 1) <<% rng.between(12, 63)
-  }
-
-  base = rng.next() & last_page
-
-  for map_chance in [0.9, 0.5, 0.1] {
-    for step in 0..400 {
-      page = base ^ (rng.next() & varying)
-      if rng.chance(map_chance) { twins.map(page) } else { twins.unmap(page) }
-      if step % 40 == 0 { twins.compare_pages() }
-    }
-  }
-
-  twins.compare_near_misses()
-  for page in twins.model.keys() { twins.unmap(page) }
-  twins.compare_pages()
-}
-
-// Stretches of adjacent pages come and go in either direction, so that leaves meet, merge and
-// split.
-test "stretches of adjacent pages agree with the model" (seed: u64, frames: Frames) {
-  var rng = random.new(seed), twins = Twins { frames }
-  base = Neighborhood.all[rng.below(4)].start
-  room = 1 << rng.between(3, 9)
-  for map_chance in [0.8, 0.2] {
-    for _ in 0..25 {
-      first = rng.below(room)
-      numbers = List.filled_by(rng.between(1, 1 << rng.below(7)), n => u64(first + n))
-      is_mapping = rng.chance(map_chance)
-      for number in in_order(any_order(edit rng), numbers) {
-        page = base +% number * 4096
-        if is_mapping { twins.map(page) } else { twins.unmap(page) }
-      }
-
-      twins.compare_pages()
-      twins.compare_repacked()
-    }
-  }
-
-  twins.compare_near_misses()
-}
-
-// Each object is a list of high frames that's thinned out to just over a quarter, and they're
-// spread so that every node above them is only half full.
-test "the emptiest lists under the emptiest nodes stay within the bound" {
-  var twins = Twins { frames: :scattered }
-  slots = each(4, 8, 16, 64)
-  starts = List.filled_by(32, n => spread_out(n) << 20)
-  for start in starts {
-    for number in numbers_below(slots) { twins.map(start + number * 4096) }
-  }
-
-  for start in starts {
-    for number in 1..slots - slots / 4 { twins.unmap(start + u64(number) * 4096) }
-  }
-
-  lists = audited(twins.pages).lists
-  expect lists.count(((_, fill)) => fill == audit.Fill { occupied: slots / 4 + 1, slots }) == 32
-  for start in starts {
-    twins.compare_repacked()
-    twins.unmap(start)
-  }
-}
-
-// A list may have moved or been stretched, and still be the same one.
-fn is_same_list(earlier: Entry, later: Entry) -> Bool {
-  earlier.slot_count() == later.slot_count() and later.offset_of(earlier.start()) is not none
-}
-
-// Maps or unmaps a page, and expects each node or list that's new to be at least half full.
-fn change(edit twins: Twins, page: u64, is_mapping: Bool, edit before: audit.Totals) {
-  if is_mapping { twins.map(page) } else { twins.unmap(page) }
-  expect_new_parts_half_full(twins.pages, edit before)
-}
-
-fn expect_new_parts_half_full(pages: PageTable, edit before: audit.Totals) {
-  after = audited(pages)
-  for key, fill in after.nodes { expect before.nodes.has(key) or fill.is_half_full() }
-  for (list, fill) in after.lists {
-    expect fill.is_half_full() or before.lists.any(((earlier, _)) => is_same_list(earlier, list))
-  }
-
-  before = after
-}
-
-test "every node or list that a call makes or resizes is at least half full" (seed: u64) {
-  var rng = random.new(seed), before = audit.Totals {}
-  var twins = Twins { frames: each(Frames.all), pages: each(Allowance.all).table() }
-  stride_bit = each(12, rng.between(12, 56))
-  for map_chance in [0.9, 0.1] {
-    for _ in 0..150 {
-      page = u64(rng.below(1 << rng.between(1, 8))) << stride_bit
-      change(edit twins, page, rng.chance(map_chance), edit before)
-    }
-  }
-}
-
-// A leaf counts for two slots while a width is being chosen, so long ones are the hard case.
-test "nodes and lists over long leaves are at least half full too" (seed: u64, frames: Frames) {
-  var rng = random.new(seed), twins = Twins { frames }, before = audit.Totals {}
-  base = Neighborhood.all[rng.below(4)].start
-  room = 1 << rng.between(4, 11)
-  for map_chance in [0.9, 0.3] {
-    for _ in 0..12 {
-      first = rng.below(room)
-      numbers = List.filled_by(rng.between(1, 1 << rng.below(7)), n => u64(first + n))
-      is_mapping = rng.chance(map_chance)
-      for number in in_order(any_order(edit rng), numbers) {
-        change(edit twins, base +% number * 4096, is_mapping, edit before)
-      }
-    }
-  }
-}
-
-// It tries each order.
-fn five_single_pages() -> PageTable {
-  frame_numbers: [u64; 7] = [0, 8, 9, 0xa, 0x20, 0, 0x22]
-  var pages = PageTable.new()
-  for number in in_order(each(Order.all), [1, 2, 3, 4, 6]) {
-    pages.map(number * 4096, frame_numbers[Int(number)] * 4096)
-  }
-
-  pages
-}
 
 test "a list has the longest extents within its range, lowest first" {
   pages = five_single_pages()
@@ -524,14 +69,6 @@ test "a range unmap that's refused, or finds nothing, changes nothing" {
   expect is_laid_out_as(pages, before)
 }
 
-test "a node narrows when a range unmap leaves it a quarter full" {
-  var pages = mapping(numbers_below(4096))
-  _ = pages.unmap_range(1025 * 4096, 4096)
-  expect root_slots(pages) == 4096
-  _ = pages.unmap_range(16 * 4096, 4096)
-  expect root_slots(pages) == 16
-}
-
 test "a range is mapped whole or not at all" {
   var pages = PageTable.new()
   pages.map_range(0x10000, 3, 0x50000)
@@ -569,12 +106,6 @@ test "range calls pass over a large hole in a list or a node, but not a page ins
   expect pages.find_gap(5000 * 4096, 8000, 5000) is none
   expect pages.unmap_range(6001 * 4096, 5000) == [extent(page, frame, 1)]
   expect pages.translate(page) is none
-}
-
-fn one_range(start: u64, count: u64) -> PageTable {
-  var pages = PageTable.new()
-  pages.map_range(start, count, 0x1000)
-  pages
 }
 
 test "a range of 1 TiB stays small when a page is cut out of it" {
@@ -654,25 +185,6 @@ test "a large range takes few runs, whatever is mapped around it, before or afte
   expect audited(pages).pages == pages.page_count
 }
 
-test "a node that narrows for a large range leaves a cooling one beneath it whole" {
-  // With the larger slots, no one chunk of the range is enough to narrow the node.
-  slot_bits = each(13, 16)
-  crowd = (255 << slot_bits) + 100
-  var pages = Allowance.used_up.table()
-  for n in 0..8000 { pages.map(address_of(crowd + n), 0) }
-  for slot in 0..127 { pages.map(address_of(slot << slot_bits), 0) }
-  repack_now(edit pages)
-  _ = pages.unmap(address_of(126 << slot_bits))
-  expect root_slots(pages) == 256 and cooldown_above(pages, address_of(crowd)) == 1000
-
-  // The range ends inside the crowd's node.
-  range = extent(address_of(126 << slot_bits), 0x5000, u64(crowd - (126 << slot_bits)))
-  pages.map_range(range.page, range.count, range.frame)
-  expect root_slots(pages) <= 64 and cooldown_above(pages, address_of(crowd)) == 999
-  expect pages.list_range(range.page, range.count) == [range]
-  expect audited(pages).pages == pages.page_count
-}
-
 test "a large range is one run again once its guard pages are put back" {
   var pages = one_range(1 << 33, (1 << 21) - 5), rng = random.new(1)
   guard_count: u64 = each(1, 5, 100)
@@ -696,69 +208,6 @@ test "a large range is one run again once its neighbors have gone" {
   for page in neighbors { pages.map(page, 0) }
   for page in neighbors { _ = pages.unmap(page) }
   expect pages.root == one_range(1 << 32, 1 << 19).root
-}
-
-test "a large range that comes and goes can't keep the crowds beside it resizing" {
-  var pages = one_range(tib_start, tib_pages), rng = random.new(1)
-  crowd = Set.of(List.filled_by(4096, _ => tib_start - u64(rng.between(1, 1 << 22)) * 4096))
-  for page in crowd { pages.map(page, 0) }
-
-  var walks = 0, resizes = 0
-  for _ in 0..40 {
-    _ = pages.unmap_range(tib_start, tib_pages)
-    pages.map_range(tib_start, tib_pages, 0x1000)
-    total = crowd.keys().sum(page => pages.walk_length(page))
-    if replace(edit walks, total) != total { resizes += 1 }
-  }
-
-  expect resizes <= 4
-}
-
-test "far objects neither rebuild a guarded range nor wait for it" {
-  var pages = one_range(tib_start, tib_pages), rng = random.new(1)
-  for _ in 0..1000 {
-    _ = pages.unmap(tib_start + address_of(rng.below(Int(tib_pages))))
-  }
-
-  // The range crosses a round address, so most of it is in a node beneath the root.
-  range_node = root_child(pages, 1)
-  expect range_node.is_node()
-  objects = List.filled_by(1000, _ => address_of(rng.between(1 << 40, (1 << 52) - 1)))
-  for few in objects.chunks(4) {
-    for _ in 0..4 {
-      for page in few { toggle(edit pages, page) }
-    }
-  }
-
-  expect root_child(pages, 1) == range_node
-  for page in objects { pages.map(page, 0) }
-  expect objects.sum(page => pages.walk_length(page)) < 2 * objects.size
-  expect audited(pages).pages == pages.page_count
-}
-
-test "far pages can't make a node over guarded ranges lose its cooldown" {
-  var pages = PageTable.new()
-  for start in [u64(1 << 40), 1 << 44] {
-    pages.map_range(start, 1 << 20, 0)
-    for n in 1..20 { _ = pages.unmap(start + address_of(n * 50_001)) }
-  }
-
-  repack_now(edit pages)
-  cooldown = root_cooldown(pages)
-  for _ in 0..2 * cooldown {
-    for page in [u64(1 << 58), 1 << 59, 5 << 57] { toggle(edit pages, page) }
-  }
-
-  expect root_cooldown(pages) == cooldown > 50
-}
-
-test "the arena shrinks as pages leave from beside a large range" {
-  var pages = one_range(tib_start, tib_pages), rng = random.new(1)
-  crowd = Set.of(List.filled_by(20_000, _ => tib_start - u64(rng.between(1, 1 << 22)) * 4096))
-  for page in crowd { pages.map(page, 0) }
-  expect pages.arena_bytes() > 500_000
-  for page in crowd { _ = pages.unmap(page) }
-  expect pages.arena_bytes() < 100_000
 }
 
 test "a moved range keeps its frames, and its old place faults" {
@@ -1053,3 +502,19 @@ pub fn repack_now(edit pages: PageTable) {
 }
 
 pub fn set_allowance(edit pages: PageTable, allowance: Int) { pages.arena.allowance = allowance }
+
+// Expects each node or list that's new since an earlier audit to be at least half full.
+pub fn expect_new_parts_half_full(pages: PageTable, edit before: audit.Totals) {
+  after = audited(pages)
+  for key, fill in after.nodes { expect before.nodes.has(key) or fill.is_half_full() }
+  for (list, fill) in after.lists {
+    expect fill.is_half_full() or before.lists.any(((earlier, _)) => is_same_list(earlier, list))
+  }
+
+  before = after
+}
+
+// A list may have moved or been stretched, and still be the same one.
+fn is_same_list(earlier: Entry, later: Entry) -> Bool {
+  earlier.slot_count() == later.slot_count() and later.offset_of(earlier.start()) is not none
+}
