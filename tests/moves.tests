@@ -44,6 +44,32 @@ test "a range may move onto part of itself, to where it is, or with nothing in i
   expect is_laid_out_as(pages, before)
 }
 
+test "a move may join two ranges, or take the middle out of one" {
+  var pages = PageTable.new()
+  pages.map_range(0x10_0000, 100, 0x50_0000)
+  pages.map_range(0x90_0000, 100, 0x56_4000)
+  expect pages.move_range(0x90_0000, 100, 0x16_4000) == 100
+  expect pages.list_range(0, all_pages) == [extent(0x10_0000, 0x50_0000, 200)]
+  expect pages.move_range(0x11_0000, 65, 0x90_0000) == 65
+  expect pages.list_range(0, all_pages) == [
+    extent(0x10_0000, 0x50_0000, 16),
+    extent(0x15_1000, 0x55_1000, 119),
+    extent(0x90_0000, 0x51_0000, 65),
+  ]
+}
+
+test "almost the whole space can move up a page, and back" {
+  var pages = PageTable.new()
+  pages.map(0, 0x8000)
+  pages.map(0xffff_ffff_ffff_e000, 0x9000)
+  expect pages.move_range(0, all_pages - 1, 0x1000) == 2
+  expect pages.list_range(0, all_pages) == [extent(0x1000, 0x8000, 1), extent(last_page, 0x9000, 1)]
+  expect pages.move_range(0, all_pages - 1, 0x1000) fails :already_mapped(0xffff_ffff_ffff_f000)
+  expect pages.move_range(0x1000, all_pages - 1, 0) == 2
+  expect pages.list_range(0, all_pages)
+    == [extent(0, 0x8000, 1), extent(0xffff_ffff_ffff_e000, 0x9000, 1)]
+}
+
 test "a move gives the first refusal that applies" {
   var pages = PageTable.new()
   pages.map_range(0x1000, 2, 0x8000)

@@ -50,6 +50,31 @@ test "an extent doesn't go on past the last frame" {
   expect pages.list_range(0, all_pages) == [extent(0, last_page, 1), extent(0x1000, 0, 1)]
 }
 
+test "pages may share a frame, and falling frames make no extent" {
+  var pages = PageTable.new()
+  pages.map(0x1000, 0x5000)
+  pages.map(0x2000, 0x5000)
+  pages.map(0x3000, 0x4000)
+  expect pages.list_range(0, all_pages)
+    == [extent(0x1000, 0x5000, 1), extent(0x2000, 0x5000, 1), extent(0x3000, 0x4000, 1)]
+  expect pages.map(0x1000, 0x5000) fails :already_mapped(0x1000)
+  expect pages.unmap(0x1000) == 0x5000 and pages.translate(0x2abc) == 0x5abc
+}
+
+test "an extent's frames may cross 16 TiB, where a list can't be packed" {
+  var pages = PageTable.new()
+  pages.map(0x10000, 0x7000)
+  pages.map_range(0x11000, 4, 0xfff_ffff_e000)
+  expect pages.list_range(0, all_pages)
+    == [extent(0x10000, 0x7000, 1), extent(0x11000, 0xfff_ffff_e000, 4)]
+  expect pages.unmap(0x12000) == 0xfff_ffff_f000
+  expect pages.list_range(0, all_pages) == [
+    extent(0x10000, 0x7000, 1),
+    extent(0x11000, 0xfff_ffff_e000, 1),
+    extent(0x13000, 0x1000_0000_0000, 2),
+  ]
+}
+
 test "a range may reach the top of the address space, but not pass it" {
   var pages = PageTable.new()
   pages.map(last_page, 0)
@@ -93,6 +118,18 @@ test "a gap may reach the top of the address space" {
   pages.map(last_page, 0)
   expect pages.find_gap(0, all_pages, all_pages - 1) is none
   expect pages.find_gap(last_page, 1, 1) is none and pages.find_gap(last_page, 1, 0) == last_page
+}
+
+test "the holes in a large range are gaps of just their own size" {
+  var pages = PageTable.new()
+  start: u64 = 0x100_0000_0000
+  pages.map_range(start, 1 << 20, 0)
+  _ = pages.unmap(0x100_003e_8000)
+  _ = pages.unmap_range(0x100_0138_8000, 3)
+  expect pages.find_gap(start, 1 << 20, 1) == 0x100_003e_8000
+  expect pages.find_gap(start, 1 << 20, each(2, 3)) == 0x100_0138_8000
+  expect pages.find_gap(start, 1 << 20, 4) is none
+  expect pages.map_range(0x100_0138_8000, 4, 0) fails :already_mapped(0x100_0138_b000)
 }
 
 test "range calls pass over a large hole in a list or a node, but not a page inside it" {
