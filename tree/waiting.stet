@@ -24,8 +24,8 @@ import ./solid
 //
 // A page that's mapped or unmapped is one change for each node above it, unless it only edits a
 // leaf in place. A large range counts for a few, however many pages it has, since that's all the
-// work that its caller has paid for. So do the cuts that it takes to part it from a hole or a
-// neighbor.
+// work that its caller has paid for. Parting it from a hole or a neighbor is more work, so the cuts
+// that this takes count as further changes.
 
 // Solid runs that continue each other count as one range for each TiB, which is the most that a
 // call can map. If each run counted, a range that came and went would pay for a large rebuild every
@@ -251,7 +251,8 @@ const allowance_per_change = 4
 // long quiet spell from paying for a long busy one.
 const spare_changes = 16
 
-// Every edit does this once, even one that's made in place, and so applies the limit.
+// Every edit does this, even one that's made in place, and so applies the limit. A large range
+// that's being mapped does it for each run.
 pub fn earn_allowance(edit arena: Arena, page_count: Size) {
   limit = allowance_per_change * (page_count + spare_changes)
   arena.allowance = min(arena.allowance + allowance_per_change, limit)
