@@ -1,7 +1,8 @@
 // Limits the time and the space that moves take, through the built package.
 import pagetable { Extent, PageTable, page_size }
+import ./support/large_ranges { move_whole }
 import ./support/limits { check_space, within_time }
-import ./support/places { all_pages, heap_start, move_whole, tib }
+import ./support/places { all_pages, heap_start, tib }
 
 fn main() {
   for page_stride in [1, 16] { move_single_pages(u64(page_stride)) }

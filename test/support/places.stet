@@ -1,5 +1,5 @@
 // The addresses and ranges that several tests and scripts use.
-import pagetable { Extent, PageTable, page_size }
+import pagetable { Extent, page_size }
 
 pub const all_pages: u64 = 1 << 52
 pub const last_page: u64 = 0xffff_ffff_ffff_f000
@@ -12,8 +12,3 @@ pub const tib = Extent { page: tib_start, frame: 0x1000, count: tib_pages }
 
 // Returns the first address of the page or the frame with this number.
 pub fn address_of(number: Int) -> u64 { u64(number) * page_size }
-
-// Moves a range that has no holes.
-pub fn move_whole(edit pages: PageTable, start: u64, count: u64, new_start: u64) {
-  if pages.move_range(start, count, new_start) != count { panic("a move miscounted its pages") }
-}
